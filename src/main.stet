@@ -1,0 +1,34 @@
+// contours SKETCH
+//
+// Reads the files and prints the answer key. No other module uses a port.
+import cli
+import io
+import system
+import ./mistake { Mistake }
+import ./page { Page }
+
+// Prints the answer key for a typed contour sketch.
+data Options { sketch: cli.File }
+
+Options is cli.Cli { sketch as "SKETCH" }
+
+type BadInput { message: Text }
+
+// Reads a file as a page and interprets it, naming the file in any failure.
+fn load<T: Owned>(file: cli.File, interpret: fn(Page) -> T fails Mistake) -> T {
+  text = io.read_text(file.path()) catch e { fail BadInput { message: "{e.unquoted()}" } }
+  interpret(Page.read(text)) catch e {
+    fail BadInput { message: "{file.path()}:{e.cell}: {e.problem.message}" }
+  }
+}
+
+fn run(options: Options) -> u8 {
+  interval = load(options.sketch, page => page.interval)
+  Console.print("Contour interval: {interval} m")
+  0
+}
+
+fn main() -> u8 {
+  options = cli.read<Options>("contours") catch e { return cli.report(e) }
+  run(options) catch e { io.report(2, "contours: {system.unquoted_line(e.message)}") }
+}

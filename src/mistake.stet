@@ -1,0 +1,10 @@
+// What can be wrong with a sketch or an overlay, and where.
+import ./grid { Cell }
+
+pub data Mistake { cell: Cell, problem: Problem }
+
+pub table Problem | message: Str {
+  no_interval     | "expected a line such as `interval: 20 m` above the drawing"
+  bad_interval    | "the interval must be a whole number of metres, from 1 to 4294967295"
+  tab             | "a tab has no fixed width, so use spaces"
+}

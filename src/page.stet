@@ -1,0 +1,63 @@
+// The layout that sketches and overlays share: a title, the interval, and then a drawing.
+import unicode
+import ./grid { Cell }
+import ./mistake { Mistake }
+
+// The height between one contour and the next, in metres.
+pub type Interval = Int where 1 <= it <= 4_294_967_295
+
+pub data Page {
+  title: List<Text>,
+  interval: Interval,
+  interval_line: Int,
+  rows: List<List<Char>>,  // The drawing, which is all the lines below the interval's.
+}
+
+const keyword = "interval:"
+
+pub fn Page.read(text: Str) -> Page {
+  lines = text.trim_prefix("\u{feff}").lines()
+  header = lines.find_where(line => line.trim().lower_ascii().starts_with(keyword))
+    else fail Mistake { cell: Cell { line: 1, column: 1 }, problem: :no_interval }
+  interval_line = header + 1
+  interval = read_interval(lines[header])
+    else fail Mistake { cell: Cell { line: interval_line, column: 1 }, problem: :bad_interval }
+
+  var title = List<Text>()
+  for line in lines[..header] {
+    if not line.is_blank() { title.push(unicode.trim(line)) }
+  }
+
+  rows = lines[header + 1..].map(line => line.replace("\u{a0}", " ").char_list())
+  page = Page { title, interval, interval_line, rows }
+  if page.cells_where(char => char == '\t').first() is some(cell) {
+    fail Mistake { cell, problem: :tab }
+  }
+
+  page
+}
+
+fn read_interval(line: Str) -> Interval? {
+  lower = line.trim().lower_ascii()
+  Interval.of(try lower.trim_prefix(keyword).trim_suffix("m").trim().to_int())
+}
+
+// The page is blank beyond what was typed.
+pub fn Page.at(self, cell: Cell) -> Char {
+  row = @rows.get(cell.line - @interval_line - 1) else return ' '
+  row.get(cell.column - 1) else ' '
+}
+
+// Returns the drawing's matching cells, in reading order.
+pub fn Page.cells_where(self, matches: fn(Char) -> Bool) -> List<Cell> {
+  var cells = List<Cell>()
+  for down, row in @rows {
+    for across, char in row {
+      if matches(char) {
+        cells.push(Cell { line: @interval_line + down + 1, column: across + 1 })
+      }
+    }
+  }
+
+  cells
+}
