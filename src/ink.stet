@@ -1,0 +1,65 @@
+// The characters that lines are drawn with, and how firmly two neighbours hold together.
+import ./grid { Step }
+
+pub type Ink =
+  | stroke(Step)  // It runs along this step and its opposite.
+  | corner
+  | low_corner
+  | high_corner
+  | digit
+
+pub table ink_of(char: Char) -> Ink? {
+  '-' or '_'        => :stroke(Step { down: 0, right: 1 })
+  '|' or '(' or ')' => :stroke(Step { down: 1, right: 0 })
+  '/'               => :stroke(Step { down: 1, right: -1 })
+  '\\'              => :stroke(Step { down: 1, right: 1 })
+  '+' or '#' or '*' => :corner
+  '.' or ','        => :low_corner
+  '\'' or '`'       => :high_corner
+  '0'..='9'         => :digit
+  else              => none
+}
+
+// The ways that two neighbours can join, firmest first.
+pub type Bond =
+  | in_line              // --
+  | pointing             // -+
+  | pointing_diagonally  // a / that leads up to a corner
+  | right_angle          // a | under the end of a row of -
+  | touching             // /\
+  | touching_diagonally
+  | apart  // a ' above its neighbour, or a . below it
+
+// How a character lies towards a neighbour.
+type Aim = straight | loose | sideways
+
+fn Ink.aim(self, step: Step) -> Aim {
+  :stroke(along) = self else return :loose
+  if along.down * step.right == along.right * step.down { return :straight }
+  if along.down * step.down + along.right * step.right == 0 { :sideways } else { :loose }
+}
+
+// Returns none if the two never join. They're in reading order, and `step` leads from the first
+// to the second.
+pub fn bond(first: Ink, second: Ink, step: Step) -> Bond? {
+  aim = first.aim(step)
+
+  // Parallel strokes, like stacked numbers, belong to different lines on a steep slope.
+  is_parallel =
+    first is :stroke(_) and first == second and aim != :straight and not step.is_diagonal()
+  if is_parallel or (first is :digit and second is :digit) { return none }
+  found = try bond_of_aims(aim, second.aim(step), step.is_diagonal())
+  has_gap = step.down == 1 and (first is :high_corner or second is :low_corner)
+  if has_gap and found is :touching | :touching_diagonally { :apart } else { found }
+}
+
+table bond_of_aims(first: Aim, second: Aim, is_diagonal: Bool) -> Bond? {
+  :straight           | :straight           | _     => :in_line
+  :loose              | :loose              | false => :touching
+  :loose              | :loose              | true  => :touching_diagonally
+  :straight or :loose | :straight or :loose | false => :pointing
+  :straight or :loose | :straight or :loose | true  => :pointing_diagonally
+  :sideways or :loose | :sideways or :loose | _     => none
+  _                   | _                   | false => :right_angle
+  _                   | _                   | true  => :touching_diagonally
+}

@@ -1,0 +1,54 @@
+fn loops_in(rows: [Str]) -> List<Loop> { find_loops(Page.read("interval: 10\n" + rows.join("\n"))) }
+fn lengths(rows: [Str]) -> List<Int> { loops_in(rows).map(found => found.cells.size) }
+
+fn mistake_in(rows: [Str]) -> Text {
+  _ = loops_in(rows) catch e { return "{e.problem.name} at {e.cell}" }
+  "no mistake"
+}
+
+test "loops may be drawn in the usual styles" {
+  expect lengths([
+    `+--+  .--.  /--\   __   ----   /\    ###   ,-. `,
+    `|  |  |  |  |  |  /  \  |  |  /  \  #  ## (   )`,
+    `+--+  '--'  \--/  \__/  ----  \  /  #   #  '-' `,
+    `                               \/    ###`,
+  ]) == [10, 10, 10, 8, 10, 8, 11, 8]
+}
+
+test "a line may slope gently" {
+  expect lengths([`    .--.__`, ` .-'      '.`, `|      _.-'`, ` '----'`]) == [22]
+}
+
+test "lines may run side by side without a gap" {
+  expect lengths([
+    `+----+  /----\    /\    .-..-.`,
+    `|+--+|  |/--\|   //\\   | || |`,
+    `||  ||  ||  ||  //  \\  '-''-'`,
+    `|+--+|  |\--/|  \\  //`,
+    `+----+  \----/   \\//`,
+    `                  \/`,
+  ]) == [18, 18, 12, 8, 8, 10, 10, 8]
+}
+
+test "a label is part of its line, whichever way that runs" {
+  loops = loops_in([
+    `     .-100--.`,
+    `    / .-50-. \`,
+    `  200 |    | |`,
+    `  /   '----' |`,
+    ` |          300`,
+    ` |           |`,
+    ` '----------400`,
+  ])
+  expect loops.map(found => found.labels.map(label => label.height)) == [[100, 200, 300, 400], [50]]
+  expect loops[1].labels[0].cell == Cell { line: 3, column: 9 }
+}
+
+expect lengths([]) == []
+expect mistake_in([`+- -+`, `|   |`, `+---+`]) == "open_line at 2:2"
+expect mistake_in([`  1200`]) == "open_line at 2:3"
+expect mistake_in([`+-+-+`, `| | |`, `+-+-+`]) == "forked_line at 2:3"
+expect mistake_in([`/-\/-\`, `\-/\-/`]) == "crossed_lines at 2:4"
+
+expect mistake_in([`+-4294967296-+`, `|            |`, `+------------+`])
+  == "label_too_large at 2:3"
