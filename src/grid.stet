@@ -15,3 +15,26 @@ pub fn Step.is_diagonal(self) -> Bool { @down != 0 and @right != 0 }
 pub fn Cell.after(self, step: Step) -> Cell {
   Cell { line: @line + step.down, column: @column + step.right }
 }
+
+// A position in quarters of a cell. Paths run from one cell's centre to the next, so two of them
+// can only meet at a centre or halfway between two. The quarters show the ground in between.
+pub data Point { y: Int, x: Int }
+
+pub Point is Ordered
+
+pub const points_per_step = 4
+
+// Returns every point of a path whose cells are each next to the one before.
+pub fn points_along(cells: [Cell]) -> List<Point> {
+  require cells.size > 0
+
+  List.filled_by((cells.size - 1) * points_per_step + 1, at => point_along(cells, at))
+}
+
+fn point_along(cells: [Cell], at: Int) -> Point {
+  (from, to) = (cells[at / points_per_step], cells[at.ceil_div(points_per_step)])
+  done = at % points_per_step
+  Point { y: between(from.line, to.line, done), x: between(from.column, to.column, done) }
+}
+
+fn between(from: Int, to: Int, done: Int) -> Int { from * (points_per_step - done) + to * done }
