@@ -24,6 +24,10 @@ pub Point is Ordered
 
 pub const points_per_step = 4
 
+pub fn Cell.centre(self) -> Point {
+  Point { y: @line * points_per_step, x: @column * points_per_step }
+}
+
 // Returns every point of a path whose cells are each next to the one before.
 pub fn points_along(cells: [Cell]) -> List<Point> {
   require cells.size > 0

@@ -3,12 +3,14 @@ import ./grid { Cell }
 
 pub data Mistake { cell: Cell, problem: Problem }
 
-pub table Problem | message: Str {
-  no_interval     | "expected a line such as `interval: 20 m` above the drawing"
-  bad_interval    | "the interval must be a whole number of metres, from 1 to 4294967295"
-  tab             | "a tab has no fixed width, so use spaces"
-  open_line       | "this line stops here, but a contour must be a closed loop"
-  forked_line     | "this line could go on in more than one way; leave a space between the lines"
-  crossed_lines   | "two lines cross here, which contours never do"
-  label_too_large | "a height must be at most 4294967295"
+pub table Problem   | message: Str {
+  no_interval       | "expected a line such as `interval: 20 m` above the drawing"
+  bad_interval      | "the interval must be a whole number of metres, from 1 to 4294967295"
+  tab               | "a tab has no fixed width, so use spaces"
+  open_line         | "this line stops here, but a contour must be a closed loop"
+  forked_line       | "this line could go on in more than one way; leave a space between the lines"
+  crossed_lines     | "two lines cross here, which contours never do"
+  label_too_large   | "a height must be at most 4294967295"
+  stray_character   | "this character isn't part of a line, a height or a hollow mark (v)"
+  loose_hollow_mark | "this hollow mark isn't inside any contour"
 }

@@ -1,8 +1,8 @@
-import ./page { Page }
+import ./drawings { page_of }
 import ./tracing
 
 fn nesting_of(rows: [Str]) -> Nesting {
-  loops = tracing.find_loops(Page.read("interval: 10\n" + rows.join("\n")))
+  loops = tracing.find_loops(page_of(rows))
   Nesting.of(loops.map(found => found.cells))
 }
 
@@ -34,7 +34,7 @@ fn is_within(outline: [Point], point: Point) -> Bool {
 }
 
 test "every point's place agrees with ray casting" {
-  loops = tracing.find_loops(Page.read("interval: 10\n" + bay.join("\n")))
+  loops = tracing.find_loops(page_of(bay))
   outlines = loops.map(found => grid.points_along(found.cells + [found.cells[0]]))
   nesting = nesting_of(bay)
   for y in 0..44 {

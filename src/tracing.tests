@@ -1,4 +1,6 @@
-fn loops_in(rows: [Str]) -> List<Loop> { find_loops(Page.read("interval: 10\n" + rows.join("\n"))) }
+import ./drawings { page_of }
+
+fn loops_in(rows: [Str]) -> List<Loop> { find_loops(page_of(rows)) }
 fn lengths(rows: [Str]) -> List<Int> { loops_in(rows).map(found => found.cells.size) }
 
 fn mistake_in(rows: [Str]) -> Text {
