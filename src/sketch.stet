@@ -1,5 +1,6 @@
 // Reads a whole sketch: its contours, their labels and its hollow marks.
 import ./grid { Cell }
+import ./heights { Clue, Survey }
 import ./ink { ink_of }
 import ./mistake { Mistake }
 import ./nesting { Nesting }
@@ -26,4 +27,15 @@ pub fn Sketch.read(page: Page) -> Sketch {
   }
 
   Sketch { page, loops, nesting, terrain: Terrain.of(outlines) }
+}
+
+pub fn Sketch.survey(self) -> Survey {
+  var clues = List<Clue>()
+  for index, contour in @terrain.contours {
+    for label in @loops[index].labels {
+      clues.push(Clue { cell: label.cell, height: label.height, index, contour })
+    }
+  }
+
+  heights.deduce(@terrain.contours, clues, @page.interval)
 }

@@ -1,0 +1,49 @@
+import ./drawings { sketch_of }
+
+// Surveys a crater in a hill, and two separate knolls. Each argument is three characters of a line.
+fn survey(foot: Str, rim: Str, crater: Str, knoll: Str = "---", other: Str = "---") -> Survey {
+  sketch_of([
+    "+---{foot}-----+",
+    "| +-{rim}---+ |",
+    "| | .{crater}. | |",
+    "| | | v | | |  .{knoll}.  .{other}.",
+    "| | '---' | |  '---'  '---'",
+    "| +-------+ |",
+    "+-----------+",
+  ]).survey()
+}
+
+fn Survey.quarrels(self) -> List<Text> {
+  @conflicts.map(conflict => match conflict {
+    :within_group(clues) => "within {clues.map(clue => clue.height)}"
+    :between_groups(clues) => "between {clues.map(clue => clue.height)}"
+  })
+}
+
+test "any one label settles its own group and no other" {
+  found =
+    each(survey("105", "---", "---"), survey("---", "115", "---"), survey("---", "---", "115"))
+  expect found == Survey { heights: [105, 115, 115, none, none], conflicts: [] }
+}
+
+test "a majority doesn't overrule a label, and other groups keep their heights" {
+  found = survey("100", "110", "100", "300")
+  expect found.heights == [none, none, none, 300, none]
+  expect found.quarrels() == ["within [100, 110, 100]"]
+}
+
+test "separate groups must be whole intervals apart" {
+  found = survey("100", "---", "---", "305")
+  expect found.heights == [none, none, none, none, none]
+  expect found.quarrels() == ["between [100, 305]"]
+  expect survey("100", "100", "---", "305", "300").quarrels()
+    == ["within [100, 100]", "between [305, 300]"]
+}
+
+test "two labels on one line can conflict" {
+  expect sketch_of([`.-10-.`, `'-20-'`]).survey().quarrels() == ["within [10, 20]"]
+  expect sketch_of([`.-10-.`, `'-10-'`]).survey() == Survey { heights: [10], conflicts: [] }
+}
+
+expect survey("---", "---", "---").heights.all(height => height is none)
+expect survey("---", "-3-", "---").heights[0] == -7
