@@ -3,6 +3,8 @@
 // Where a character is in its file. Both numbers count from 1, as an editor's do.
 pub data Cell { line: Int, column: Int }
 
+pub Cell is Ordered  // In reading order.
+
 pub Cell is Shown {
   fn text(self) -> Text { "{@line}:{@column}" }
 }

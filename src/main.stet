@@ -4,8 +4,10 @@
 import cli
 import io
 import system
+import ./key
 import ./mistake { Mistake }
 import ./page { Page }
+import ./sketch { Sketch }
 
 // Prints the answer key for a typed contour sketch.
 data Options { sketch: cli.File }
@@ -23,9 +25,14 @@ fn load<T: Owned>(file: cli.File, interpret: fn(Page) -> T fails Mistake) -> T {
 }
 
 fn run(options: Options) -> u8 {
-  interval = load(options.sketch, page => page.interval)
-  Console.print("Contour interval: {interval} m")
-  0
+  sketch = load(options.sketch, page => Sketch.read(page))
+  survey = sketch.survey()
+  io.with_stdout(add => add(key.write(sketch, survey))) catch e {
+    return io.report(3, "contours: the key is incomplete: {e}")
+  }
+
+  if survey.conflicts.is_empty() { return 0 }
+  io.report(1, "contours: some labels conflict, and the key lists them")
 }
 
 fn main() -> u8 {

@@ -31,6 +31,6 @@ test "a scribble is refused, or has each of its characters in one loop" (picks: 
   }
 
   sketch = sketch_of(rows.map(row => row[..])) catch _ { return }
-  traced = sketch.loops.flat_map(found => found.cells).sorted_by(cell => (cell.line, cell.column))
+  traced = sketch.loops.flat_map(found => found.cells).sorted()
   expect traced == sketch.page.cells_where(char => char != ' ')
 }

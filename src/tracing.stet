@@ -146,7 +146,7 @@ fn follow(page: Page, pieces: [Piece], start: Int, edit is_traced: [Bool]) -> Lo
     arrival = departure
   }
 
-  labels.sort_by(label => (label.cell.line, label.cell.column))
+  labels.sort_by(label => label.cell)
   Loop { cells, labels }
 }
 
