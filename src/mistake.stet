@@ -13,4 +13,11 @@ pub table Problem   | message: Str {
   label_too_large   | "a height must be at most 4294967295"
   stray_character   | "this character isn't part of a line, a height or a hollow mark (v)"
   loose_hollow_mark | "this hollow mark isn't inside any contour"
+  different_header  | "an overlay must have the sketch's interval, on the same line"
+  different_drawing | "this is neither a route's letter nor what the sketch has here"
+  reserved_letter   | "v marks hollows, so it can't name a route, and the sketch has none here"
+  no_routes         | "there's no route on this overlay; draw one like Aaaaa"
+  second_start      | "this route already has a start; only its first letter is a capital"
+  forked_route      | "this route could go on in more than one way; keep it from touching itself"
+  detached_route    | "this letter isn't joined to the capital that starts its route"
 }

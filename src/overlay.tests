@@ -1,0 +1,38 @@
+import ./drawings { page_of }
+
+const pit = [`.---.`, `| v |`, `'---'`]
+
+fn routes_in(rows: [Str]) -> Text {
+  routes = read_routes(page_of(rows), page_of(pit)) catch e {
+    return "{e.problem.name} at {e.cell}"
+  }
+
+  routes.map(route => "{route.name} " + route.cells.map(cell => "{cell}").join(" ")).join(", ")
+}
+
+test "a route follows its letters round corners and along diagonals" {
+  expect routes_in([`Aa  a`, ` a a`, `  a`]) == "A 2:1 2:2 3:2 4:3 3:4 2:5"
+  expect routes_in([`aB`, `Ab C`]) == "A 3:1 2:1, B 2:2 3:2, C 3:4"
+}
+
+test "a route goes straight on under others" {
+  expect routes_in([` BC`, `Abcaa`, ` b`]) == "A 3:1 3:2 3:3 3:4 3:5, B 2:2 3:2 4:2, C 2:3 3:3"
+  expect routes_in([`A`, `Bbb`, `  a`]) == "A 2:1 3:2 4:3, B 3:1 3:2 3:3"
+}
+
+test "an overlay may be a copy of the sketch, if nothing has moved" {
+  expect routes_in([`.-Aa.`, `| v |`, `'---'`]) == "A 2:3 2:4"
+  expect routes_in([`.-Aa--.`, `| v |`, `'---'`]) == "different_drawing at 2:5"
+  expect read_routes(
+    Page.read(each("\ninterval: 10\nAa", "interval: 20\nAa")),
+    page_of(pit),
+  ) fails Mistake { problem: :different_header, .. }
+}
+
+expect routes_in(pit) == "no_routes at 1:1"
+expect routes_in([`Vvv`]) == "reserved_letter at 2:1"
+expect routes_in([`AaA`]) == "second_start at 2:3"
+expect routes_in([`aAa`]) == "forked_route at 2:2"
+expect routes_in([`Aaa`, ` a`]) == "forked_route at 2:2"
+expect routes_in([`Aa a`]) == "detached_route at 2:4"
+expect routes_in([`aaa`]) == "detached_route at 2:1"
