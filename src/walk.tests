@@ -1,0 +1,38 @@
+import ./drawings { across_range, range, sketch_of, spots_of }
+
+fn metres(spots: [Spot]) -> (F64, F64) {
+  climb = climb_over(spots, 10)
+  (F64(climb.ascent) / 2.0, F64(climb.descent) / 2.0)
+}
+
+test "each line crossed counts one interval, and a hollow's counts downhill" {
+  expect metres(across_range("Aaaaa")) == (20.0, 0.0)
+  expect metres(across_range("Aaaaaaa")) == (20.0, 10.0)
+  expect metres(across_range("aaaaaaA")) == (10.0, 20.0)
+  expect metres(across_range("Aaaaaaaaaaaaa")) == (30.0, 30.0)
+  expect metres(across_range(each("A", " A"))) == (0.0, 0.0)
+}
+
+test "starting or ending on a line counts half" {
+  expect metres(across_range(" Aa")) == (5.0, 0.0)
+  expect metres(across_range(" Aaa")) == (10.0, 0.0)
+}
+
+test "touching or following a line counts nothing" {
+  expect metres(spots_of(sketch_of(range), ["A", " a", " a", "a"])) == (0.0, 0.0)
+}
+
+test "open ground counts only between known heights" {
+  expect metres(across_range("          Aaaaaaa")) == (60.0, 10.0)
+  expect metres(across_range("                Aaaaaaa")) == (10.0, 10.0)
+}
+
+test "a route can't slip between the characters of a diagonal line" {
+  diamond = sketch_of([` /\`, `/  \`, `\  /`, ` \/`])
+  expect metres(spots_of(diamond, ["A", " a"])) == (10.0, 0.0)
+}
+
+test "a ridge with no cell inside it is still climbed" {
+  ridge = sketch_of([` ++`, ` ||`, ` ++`])
+  expect metres(spots_of(ridge, ["", "Aaaa"])) == (10.0, 10.0)
+}
