@@ -1,24 +1,24 @@
 // Writes the answer key. Its sections each end with a newline, and contours are numbered from 1.
 import printf
 import unicode
+import ./figures { height_text }
 import ./heights { Clue, Conflict, Survey }
+import ./overlay { Route }
 import ./page { Page }
+import ./route_key
 import ./sketch { Sketch }
 
-pub fn write(sketch: Sketch, survey: Survey) -> Text {
+pub fn write(sketch: Sketch, survey: Survey, routes: [Route]) -> Text {
   var sections: List<Text> = [heading(sketch.page)]
   for conflict in survey.conflicts { sections.push(conflict_table(conflict, sketch)) }
   sections.push(contour_table(sketch, survey))
+  for route in routes { sections.push(route_key.write(route, sketch, survey)) }
   sections.join("\n")
 }
 
 fn heading(page: Page) -> Text {
   title = page.title.map(line => "{printf.replace_control_chars(line)}\n").join("")
   "{title}Contour interval: {page.interval} m\n"
-}
-
-fn height_text(height: Int?) -> Text {
-  if height is some(metres) { "{metres} m" } else { "unknown" }
 }
 
 fn contour_table(sketch: Sketch, survey: Survey) -> Text {

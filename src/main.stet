@@ -1,4 +1,4 @@
-// contours SKETCH
+// contours SKETCH [OVERLAY...] [--reverse]
 //
 // Reads the files and prints the answer key. No other module uses a port.
 import cli
@@ -6,13 +6,18 @@ import io
 import system
 import ./key
 import ./mistake { Mistake }
+import ./overlay { Route }
 import ./page { Page }
 import ./sketch { Sketch }
 
 // Prints the answer key for a typed contour sketch.
-data Options { sketch: cli.File }
+data Options {
+  sketch: cli.File,          // an interval, and contours drawn as closed loops
+  overlays: List<cli.File>,  // routes across the sketch, drawn like Aaaaa
+  reverse: Bool,             // walk every route from its end to its start
+}
 
-Options is cli.Cli { sketch as "SKETCH" }
+Options is cli.Cli { sketch as "SKETCH", overlays as "OVERLAY" }
 
 type BadInput { message: Text }
 
@@ -26,8 +31,17 @@ fn load<T: Owned>(file: cli.File, interpret: fn(Page) -> T fails Mistake) -> T {
 
 fn run(options: Options) -> u8 {
   sketch = load(options.sketch, page => Sketch.read(page))
+  var routes = List<Route>()
+  for file in options.overlays {
+    routes.append(load(file, page => overlay.read_routes(page, sketch.page)))
+  }
+
+  if options.reverse {
+    for edit route in routes { route.cells.reverse() }
+  }
+
   survey = sketch.survey()
-  io.with_stdout(add => add(key.write(sketch, survey))) catch e {
+  io.with_stdout(add => add(key.write(sketch, survey, routes))) catch e {
     return io.report(3, "contours: the key is incomplete: {e}")
   }
 

@@ -71,3 +71,49 @@ test "conflicting labels are shown together" with scenarios {
       """)
   })
 }
+
+const traverse = "\ninterval: 20\n\n\n Aaaaaaaaaaaaaaaaaaa\n"
+
+test "the key gives each route's crossings and climb" with scenarios {
+  with_tool(() => {
+    write_file("map", hills)
+    write_file("walk", traverse)
+    write_file("stroll", "\ninterval: 20\nB\nb")
+    key = run_command("map walk stroll").stdout
+    expect key.contains("""
+      Route A: 18 steps from 5:2 to 5:20
+      Step  At    Route         Contour   Height    Climb
+         0  5:2   starts on           1   1200 m    +10 m
+         2  5:4   crosses up          2   1220 m    +20 m
+         4  5:6   touches             4   1220 m      0 m
+        10  5:12  crosses down        2   1220 m    -20 m
+        12  5:14  crosses down        1   1200 m    -20 m
+                  open ground                     unknown
+        16  5:18  crosses up          3  unknown    +20 m
+      Ascent 50 m, descent 40 m, not counting open ground whose climb is unknown
+      """)
+    expect key.contains(
+      "Route B: 1 step from 3:1 to 4:1\nIt meets no contour.\nAscent 0 m, descent 0 m\n"
+    )
+  })
+}
+
+test "--reverse swaps the ends, the ascent and the descent" with scenarios {
+  with_tool(() => {
+    write_file("map", hills.replace("   .---.", "   .900."))
+    write_file("walk", traverse)
+    expect run_command("map walk").stdout.contains("Ascent 50 m, descent 340 m\n")
+    back = run_command("map walk --reverse").stdout
+    expect back.contains("from 5:20 to 5:2\n") and back.contains("Ascent 340 m, descent 50 m\n")
+    expect back.contains("+300 m\n")
+  })
+}
+
+test "an overlay that doesn't match gets no key" with scenarios {
+  with_tool(() => {
+    write_file("map", hills)
+    write_file("walk", traverse.trim_start())
+    expect run_command("map walk")
+      == refusal("walk:1:1: an overlay must have the sketch's interval, on the same line")
+  })
+}
