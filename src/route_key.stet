@@ -6,6 +6,7 @@ import ./grid { points_per_step }
 import ./heights { Survey }
 import ./overlay { Route }
 import ./page { Interval }
+import ./profile
 import ./sketch { Sketch }
 import ./walk { Climb }
 
@@ -17,6 +18,7 @@ pub fn write(route: Route, sketch: Sketch, survey: Survey) -> Text {
   "Route {route.name}: {steps.with_noun("step", "steps")} from {route.cells[0]} to {route.cells[steps]}\n"
     + crossing_table(route, meetings, survey, interval)
     + totals(walk.climb_over(spots, interval), meetings)
+    + profile.draw(spots, meetings, interval)
 }
 
 fn crossing_table(route: Route, meetings: [Meeting], survey: Survey, interval: Interval) -> Text {

@@ -13,8 +13,8 @@ pub data Spot {
   line: Line?,
 }
 
-// A contour's index, its group, and the height in metres of that group's level 0 if it's known.
-pub data Line { index: Int, group: Int, datum: Int? }
+// A contour. Its datum is the height in metres of its group's level 0, if that's known.
+pub data Line { index: Int, group: Int, level: Int, datum: Int? }
 
 // Both are in half metres, since half of an odd interval isn't whole.
 pub data Climb { ascent: Int, descent: Int }
@@ -34,7 +34,10 @@ fn spot_at(place: Place, sketch: Sketch, survey: Survey) -> Spot {
     :on(index) => {
       contour = sketch.terrain.contours[index]
       datum = survey.heights[index].map(height => height - contour.level * sketch.page.interval)
-      Spot { halves: 2 * contour.level, line: Line { index, group: contour.group, datum } }
+      Spot {
+        halves: 2 * contour.level,
+        line: Line { index, group: contour.group, level: contour.level, datum },
+      }
     }
   }
 }
