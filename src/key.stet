@@ -1,6 +1,7 @@
 // Writes the answer key. Its sections each end with a newline, and contours are numbered from 1.
 import printf
 import unicode
+import ./completed
 import ./figures { height_text }
 import ./heights { Clue, Conflict, Survey }
 import ./overlay { Route }
@@ -11,6 +12,7 @@ import ./sketch { Sketch }
 pub fn write(sketch: Sketch, survey: Survey, routes: [Route]) -> Text {
   var sections: List<Text> = [heading(sketch.page)]
   for conflict in survey.conflicts { sections.push(conflict_table(conflict, sketch)) }
+  if not sketch.loops.is_empty() { sections.push(completed.draw(sketch, survey, routes)) }
   sections.push(contour_table(sketch, survey))
   for route in routes { sections.push(route_key.write(route, sketch, survey)) }
   sections.join("\n")

@@ -35,6 +35,14 @@ test "the key lists each contour" with scenarios {
         Two hills
         Contour interval: 20 m
 
+        3   +---1200----+
+        4   | +-1220--+ |   .-?-.
+        5   | | .---. | |   |   |
+        6   | | | v | | |   '---'
+        7   | | '---' | |
+        8   | +-------+ |
+        9   +-----------+
+
         Contour  At    Inside  Kind     Height  Source
               1  3:2        -  rise     1200 m  label
               2  4:4        1  rise     1220 m  deduced

@@ -48,6 +48,16 @@ pub fn Page.at(self, cell: Cell) -> Char {
   row.get(cell.column - 1) else ' '
 }
 
+// The drawing grows to reach the cell.
+pub fn Page.put(edit self, cell: Cell, char: Char) {
+  require cell.line > @interval_line and cell.column >= 1
+
+  @rows.grow_to(cell.line - @interval_line, [])
+  edit row = @rows[cell.line - @interval_line - 1]
+  row.grow_to(cell.column, ' ')
+  row[cell.column - 1] = char
+}
+
 // Returns the drawing's matching cells, in reading order.
 pub fn Page.cells_where(self, matches: fn(Char) -> Bool) -> List<Cell> {
   var cells = List<Cell>()
