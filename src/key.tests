@@ -17,9 +17,18 @@ fn is_drawable(land: [Int]) -> Bool {
   true
 }
 
-// Raises and lowers rectangles, large ones first. The border stays at 0.
+// Starts from nested terraces, and then raises and lowers rectangles. The border stays at 0.
 fn make_land(edit rng: random.Rng) -> List<Int> {
-  var land = List.filled(side * side, 0)
+  var rings: List<Int> = [0]
+  for ring in 0..rng.below(side / 2) {
+    rings.push(rings[ring] + if rng.chance(0.6) { 1 } else { -1 })
+  }
+
+  var land = List.filled_by(side * side, at => {
+    (row, column) = (at / side, at % side)
+    rings[min(min(min(row, column), side - 1 - max(row, column)), rings.size - 1)]
+  })
+
   for attempt in 0..100 {
     largest = side - 2 - attempt / 10
     (height, width) =
