@@ -21,14 +21,91 @@ pub data Survey {
   conflicts: List<Conflict>,
 }
 
+// The height that a clue gives to a contour of its own group.
+spec fn implied(clue: Clue, contour: Contour, interval: Int) -> Int {
+  clue.height + (contour.level - clue.contour.level) * interval
+}
+
+spec fn contradict(a: Clue, b: Clue, interval: Int) -> Bool {
+  if a.contour.group == b.contour.group {
+    b.height != implied(a, b.contour, interval)
+  } else {
+    a.height % interval != b.height % interval
+  }
+}
+
+spec fn fits_its_group(clue: Clue, clues: [Clue], interval: Int) -> Bool {
+  every other in clues {
+    if other.contour.group == clue.contour.group { not contradict(clue, other, interval) }
+  }
+}
+
+spec fn are_together(a: Clue, b: Clue, conflicts: [Conflict]) -> Bool {
+  any conflict in conflicts {
+    match conflict {
+      :within_group(clues) | :between_groups(clues) => clues.has(a) and clues.has(b)
+    }
+  }
+}
+
 pub fn deduce(contours: [Contour], clues: [Clue], interval: Interval) -> Survey {
-  verdicts = weigh(contours.size, clues, interval)
-  var conflicts = List<Conflict>()
-  disputed = clues.filter(clue => verdicts[clue.contour.group] is :disputed)
-  for _, together in disputed.group_by(clue => clue.contour.group) {
-    conflicts.push(:within_group(together))
+  claim result.heights.size == contours.size
+
+  // Any two heights differ by a whole number of intervals.
+  claim every first in result.heights {
+    every second in result.heights {
+      if first is some(a) and second is some(b) { (a - b) % interval == 0 }
+    }
   }
 
+  // No height is guessed, and no label is overruled.
+  claim every at in 0..contours.size {
+    if result.heights[at] is some(height) {
+      clues.any(clue => clue.contour.group == contours[at].group) and every clue in clues {
+        if clue.contour.group == contours[at].group {
+          height == implied(clue, contours[at], interval)
+        }
+      }
+    }
+  }
+
+  // Unless labels conflict, each one settles its whole group.
+  claim if result.conflicts.is_empty() {
+    every at in 0..contours.size {
+      every clue in clues {
+        if clue.contour.group == contours[at].group { result.heights[at] is not none }
+      }
+    }
+  }
+
+  // A conflict is reported exactly when two labels contradict each other.
+  claim result.conflicts.is_empty() == every a in clues {
+    every b in clues { not contradict(a, b, interval) }
+  }
+
+  // If they're in one group, they're listed together.
+  claim every a in clues {
+    every b in clues {
+      if a.contour.group == b.contour.group and contradict(a, b, interval) {
+        are_together(a, b, result.conflicts)
+      }
+    }
+  }
+
+  // So are those of different groups, unless one is already in a conflict within its own.
+  claim every a in clues {
+    every b in clues {
+      if contradict(a, b, interval)
+          and fits_its_group(a, clues, interval)
+          and fits_its_group(b, clues, interval) {
+        are_together(a, b, result.conflicts)
+      }
+    }
+  }
+
+  verdicts = weigh(contours.size, clues, interval)
+  var conflicts =
+    conflicts_by_group(clues.filter(clue => verdicts[clue.contour.group] is :disputed))
   agreed = clues.filter(clue => verdicts[clue.contour.group] is :agreed(_))
   if agreed.any(clue => clue.height % interval != agreed[0].height % interval) {
     conflicts.push(:between_groups(agreed))
@@ -39,14 +116,51 @@ pub fn deduce(contours: [Contour], clues: [Clue], interval: Interval) -> Survey 
   Survey { heights, conflicts }
 }
 
+fn conflicts_by_group(disputed: [Clue]) -> List<Conflict> {
+  claim result.is_empty() == disputed.is_empty()
+  claim every a in disputed {
+    every b in disputed {
+      if a.contour.group == b.contour.group { are_together(a, b, result) }
+    }
+  }
+
+  disputed.group_by(clue => clue.contour.group).values().map(clues => Conflict.within_group(clues))
+}
+
 fn height_of(contour: Contour, verdict: Verdict, interval: Interval) -> Int? {
   if verdict is :agreed(datum) { datum + contour.level * interval } else { none }
 }
 
+spec fn datum_of(clue: Clue, interval: Int) -> Int { clue.height - clue.contour.level * interval }
+
+spec fn is_fair(verdict: Verdict, group: Int, clues: [Clue], interval: Int) -> Bool {
+  match verdict {
+    :unlabelled => every clue in clues { clue.contour.group != group }
+    :agreed(datum) => (any clue in clues { clue.contour.group == group }) and every clue in clues {
+      if clue.contour.group == group { datum_of(clue, interval) == datum }
+    }
+    :disputed => any a in clues {
+      any b in clues {
+        a.contour.group == group == b.contour.group
+          and datum_of(a, interval) != datum_of(b, interval)
+      }
+    }
+  }
+}
+
 // Returns each group's verdict, at the index of its outermost contour.
 fn weigh(contour_count: Size, clues: [Clue], interval: Interval) -> List<Verdict> {
+  claim result.size == contour_count
+  claim every clue in clues { 0 <= clue.contour.group < contour_count }
+  claim every group in 0..contour_count { is_fair(result[group], group, clues, interval) }
+
   var verdicts = List.filled(contour_count, Verdict.unlabelled)
-  for clue in clues {
+  for at, clue in clues {
+    invariant verdicts.size == contour_count
+    invariant every group in 0..contour_count {
+      is_fair(verdicts[group], group, clues[..at], interval)
+    }
+
     datum = clue.datum(interval)
     edit verdict = verdicts[clue.contour.group]
     verdict = if verdict is :unlabelled or verdict == :agreed(datum) {
