@@ -33,6 +33,7 @@ pub fn Cell.centre(self) -> Point {
 // Returns every point of a path whose cells are each next to the one before.
 pub fn points_along(cells: [Cell]) -> List<Point> {
   require cells.size > 0
+  claim result.size == (cells.size - 1) * points_per_step + 1
 
   List.filled_by((cells.size - 1) * points_per_step + 1, at => point_along(cells, at))
 }
@@ -44,3 +45,8 @@ fn point_along(cells: [Cell], at: Int) -> Point {
 }
 
 fn between(from: Int, to: Int, done: Int) -> Int { from * (points_per_step - done) + to * done }
+
+pub proof fn points_reverse(there: [Cell], back: [Cell]) {
+  require there.size > 0, back == there.reversed()
+  claim points_along(back) == points_along(there).reversed()
+}

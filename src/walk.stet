@@ -1,4 +1,6 @@
 // Lays a route on the terrain, and counts its climb.
+part reversal
+
 import ./grid { Cell }
 import ./heights { Survey }
 import ./nesting { Place }
@@ -68,11 +70,20 @@ fn datums(spots: [Spot]) -> List<Int?> {
 
 // Adds up the rises and the falls between neighbours that are both known, in their own unit.
 fn changes(values: [Int?]) -> Climb {
+  claim result.ascent == gain(values) and result.descent == gain(values.reversed())
+
   var total = Climb { ascent: 0, descent: 0 }
   for at in 1..values.size {
+    invariant if values.size > 0 {
+      total.ascent == gain(values[..at]) and total.descent == loss(values[..at])
+    } else {
+      total.ascent == 0 and total.descent == 0
+    }
+
     (some(from), some(to)) = (values[at - 1], values[at]) else continue
     if to > from { total.ascent += to - from } else { total.descent += from - to }
   }
 
+  proof gain_backwards(values)
   total
 }
