@@ -156,7 +156,6 @@ fn weigh(contour_count: Size, clues: [Clue], interval: Interval) -> List<Verdict
 
   var verdicts = List.filled(contour_count, Verdict.unlabelled)
   for at, clue in clues {
-    invariant verdicts.size == contour_count
     invariant every group in 0..contour_count {
       is_fair(verdicts[group], group, clues[..at], interval)
     }

@@ -26,11 +26,6 @@ proof fn filter_backwards(spots: [Spot], is_kept: fn(Spot) -> Bool) {
   if spots.size > 0 {
     (first, rest) = (spots[..1], spots[1..])
     filter_backwards(rest, is_kept)
-    prove spots == first + rest
-    prove spots.reversed() == rest.reversed() + first
-    filter_join(first, rest, is_kept)
-    filter_join(rest.reversed(), first, is_kept)
-    reversed_join(first.filter(is_kept), rest.filter(is_kept))
   }
 }
 
@@ -69,6 +64,5 @@ proof fn gain_backwards(values: [Int?]) {
   if values.size >= 2 {
     gain_backwards(values[..values.size - 1])
     gain_from_front(values.reversed())
-    prove values.reversed()[1..] == values[..values.size - 1].reversed()
   }
 }
