@@ -1,6 +1,7 @@
 // Redraws a sketch with its routes on top, and the missing heights written into its lines.
 import ./grid { Cell }
 import ./heights { Survey }
+import ./ink { is_in_label }
 import ./overlay { Route }
 import ./page { Page }
 import ./sketch { Sketch }
@@ -13,8 +14,8 @@ pub fn draw(sketch: Sketch, survey: Survey, routes: [Route]) -> Text {
 
   // Starts go on top, and labels over those, since part of a number would read as another height.
   for route in routes { page.put(route.cells[0], route.name) }
-  for cell in sketch.page.cells_where(char => char.is_digit()) {
-    page.put(cell, sketch.page.at(cell))
+  for cell in sketch.page.cells_where(char => char != ' ') {
+    if is_in_label(sketch.page, cell) { page.put(cell, sketch.page.at(cell)) }
   }
 
   for index, drawn in sketch.loops {

@@ -1,5 +1,6 @@
 // The characters that lines are drawn with, and how firmly two neighbours hold together.
-import ./grid { Step }
+import ./grid { Cell, Step }
+import ./page { Page }
 
 pub type Ink =
   | stroke(Step)  // It runs along this step and its opposite.
@@ -19,6 +20,16 @@ pub table ink_of(char: Char) -> Ink? {
   '0'..='9'         => :digit
   else              => none
 }
+
+// The apostrophe in a Swiss number such as 1'250 is part of the label, and not a corner.
+pub fn ink_at(page: Page, cell: Cell) -> Ink? {
+  char = page.at(cell)
+  separates_thousands = char == '\''
+    and [-1, 1, 2, 3].all(right => page.at(Cell { ..cell, column: cell.column + right }).is_digit())
+  if separates_thousands { :digit } else { ink_of(char) }
+}
+
+pub fn is_in_label(page: Page, cell: Cell) -> Bool { ink_at(page, cell) is some(:digit) }
 
 // The ways that two neighbours can join, firmest first.
 pub type Bond =

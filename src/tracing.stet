@@ -3,7 +3,7 @@
 // Every character of a line joins exactly two others. The firmest bonds are made first, and a
 // character that has both its joins takes no more, so lines can run side by side without a gap.
 import ./grid { Cell, Step }
-import ./ink { Bond, ink_of }
+import ./ink { Bond, ink_at, ink_of, is_in_label }
 import ./mistake { Mistake }
 import ./page { Page }
 
@@ -52,7 +52,7 @@ pub fn find_loops(page: Page) -> List<Loop> {
 fn find_pieces(page: Page) -> List<Piece> {
   var pieces = List<Piece>()
   for cell in page.cells_where(char => ink_of(char) is not none) {
-    if page.at(cell).is_digit() and page.at(Cell { ..cell, column: cell.column - 1 }).is_digit() {
+    if is_in_label(page, cell) and is_in_label(page, Cell { ..cell, column: cell.column - 1 }) {
       pieces[pieces.size - 1].width += 1
     } else {
       pieces.push(Piece { cell })
@@ -77,10 +77,10 @@ fn possible_joins(page: Page, pieces: [Piece]) -> List<List<Join>> {
 
   var by_bond = List.filled(Bond.all.size, List<Join>())
   for cell, piece in owners {
-    here = ink_of(page.at(cell)) else panic("pieces are made of ink")
+    here = ink_at(page, cell) else panic("pieces are made of ink")
     for step in forward_steps {
       next = cell.after(step)
-      there = ink_of(page.at(next)) else continue
+      there = ink_at(page, next) else continue
       bond = ink.bond(here, there, step) else continue
       other = owners.get(next) else panic("all ink is in a piece")
 
@@ -142,7 +142,7 @@ fn follow(page: Page, pieces: [Piece], start: Int, edit is_traced: [Bool]) -> Lo
       cells.push(cell)
     }
 
-    if page.at(piece.cell).is_digit() { labels.push(read_label(page, piece)) }
+    if is_in_label(page, piece.cell) { labels.push(read_label(page, piece)) }
     arrival = departure
   }
 
@@ -154,6 +154,6 @@ fn read_label(page: Page, piece: Piece) -> Label {
   var digits = ""
   for cell in piece.cells() { digits.push_char(page.at(cell)) }
   too_large = Mistake { cell: piece.cell, problem: :label_too_large }
-  number = digits.to_int() else fail too_large
+  number = digits.replace("'", "").to_int() else fail too_large
   Label { cell: piece.cell, height: u32.of(number) else fail too_large }
 }

@@ -46,6 +46,11 @@ test "a label is part of its line, whichever way that runs" {
   expect loops[1].labels[0].cell == Cell { line: 3, column: 9 }
 }
 
+test "a label may have a Swiss thousands mark" {
+  loops = loops_in([`.-1'250-.`, `'1250---'`])
+  expect loops[0].labels.map(label => label.height) == [1250, 1250]
+}
+
 expect lengths([]) == []
 expect mistake_in([`+- -+`, `|   |`, `+---+`]) == "open_line at 2:2"
 expect mistake_in([`  1200`]) == "open_line at 2:3"
