@@ -36,10 +36,10 @@ fn label_for(metres: Int) -> Text {
 }
 
 // Returns where a label starts if it's centred in the loop's longest row of dashes, or none if that
-// leaves no dash on either side.
+// row is too short.
 fn room_for(width: Int, cells: [Cell], page: Page) -> Cell? {
   dashes = cells.filter(cell => page.at(cell) is '-' | '_').sorted()
-  var best: Cell? = none, longest = width + 1, run = 0
+  var best: Cell? = none, longest = width - 1, run = 0
   for at, cell in dashes {
     run = if at > 0 and dashes[at - 1] == Cell { ..cell, column: cell.column - 1 } {
       run + 1

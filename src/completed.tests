@@ -12,7 +12,7 @@ test "heights go where there's room, and a route never hides a label" {
   trail = page_of([`     A`, `     a`, `     a`, `aaaaa`, `a`, `a`, `a`])
   routes = overlay.read_routes(trail, sketch.page)
   expect draw(sketch, sketch.survey(), routes).lines() == [
-    `2  +----A------+  .-?-.  .-.`,
+    `2  +----A------+  .-?-.  .?.`,
     `3  |+---a-----+|  '---'  '-'`,
     `4  || .-15-.  ||`,
     `5  aaaaa---'  ||`,
