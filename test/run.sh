@@ -18,9 +18,30 @@ expect_text() {
   grep -qF -- "$2" "$1" || { echo "expected '$2' in $1, but got: $(cat "$1")"; exit 1; }
 }
 
-echo 'interval: 20' > sketch
-expect_exit 0 "$PROGRAM" sketch
-expect_text out 'Contour interval: 20 m'
+cat > sketch <<'END'
+interval: 20
+ +--1200--+
+ | +----+ |
+ | |    | |
+ | +----+ |
+ +--------+
+END
+printf 'interval: 20\n\n\nAaaaaa\n' > overlay
+
+expect_exit 0 "$PROGRAM" sketch overlay
+expect_text out '1220 m  deduced'
+expect_text out 'Ascent 40 m, descent 0 m'
+
+expect_exit 0 "$PROGRAM" sketch overlay --reverse
+expect_text out 'Ascent 0 m, descent 40 m'
+
+sed 's/+----+/+1300+/' sketch > conflicting
+expect_exit 1 "$PROGRAM" conflicting
+expect_text out Conflict
+
+printf 'interval: 20\n\377\n' > damaged
+expect_exit 2 "$PROGRAM" damaged
+expect_text err UTF-8
 
 expect_exit 2 "$PROGRAM" missing
 expect_text err 'no such file or folder'
