@@ -17,3 +17,20 @@
 4. Walking a route backwards exactly swaps its ascent and descent.
 5. Every line that a route crosses is in the key, in order, and the climb is what they add up to.
 6. A drawing that can't be read is refused with the place to mend, and gets no key.
+
+## Other rules
+- Labels needn't be multiples of the interval. But if separate groups aren't whole intervals apart,
+  that's a conflict, and every height is unknown. A group whose own labels conflict is left out of
+  that comparison.
+- A route's climb within a group is counted from the lines, even if their heights are unknown.
+- Labels and the interval are whole numbers up to 4294967295. A dash before a label is part of the
+  line, so a label can't be negative. A deduced height can, and the sketch shows it as `[-20]`.
+- The completed sketch writes a height, or `?`, only where a row of dashes has room for it.
+- Lines and routes run from one character's centre to the next. A route can therefore cross a
+  diagonal line at a half step, and the key then gives the cell before the crossing.
+- A sketch has no horizontal scale. Distance is in steps of one character, diagonal or not.
+- A route takes a straight step in preference to a diagonal one. A lone capital is a route of 0 steps.
+- Routes are listed by overlay, and then alphabetically. Separate overlays may reuse a letter.
+- A profile is scaled down to about 80 columns and 24 rows, and `^` or `v` marks a ridge or gully
+  narrower than a column. Open ground is drawn as an even slope, or splits the profile in two if its
+  climb is unknown. A route that meets no contour has no profile.
