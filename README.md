@@ -56,15 +56,15 @@ on its line.
          '--------------------------------'       (       )
                                                    '-----'
 
-Where two routes cross, either letter may be on top. Put routes that share a winding path on
-separate overlays. A route can't touch itself, so end a round trip a space short of its start.
+Where two routes cross, either letter may be on top. Put routes that share a start, an end or a bend
+on separate overlays. A route can't touch itself, so end a round trip a space short of its start.
 
 ## The key
 
 It has any conflicts, the sketch with its heights filled in, a table of the contours, and then each
-route. Every line crossed counts one interval, starting or ending on a line counts half, and touching
-one counts nothing. The open ground between two separate hills counts if both heights are known, and
-is marked unknown otherwise. The example's key ends:
+route. Every line crossed counts one interval, starting or ending on a line counts half, and
+touching one counts nothing. The open ground between two separate hills counts if both heights are
+known, and is marked unknown otherwise. The example's key ends:
 
       41  7:42  crosses down        1  1800 m  -20 m
                 open ground                    +80 m
@@ -95,7 +95,7 @@ Proved, for every run that prints a key:
   conflict, unless they're in different groups and one already conflicts within its own.
 - Reversing a route's cells, as `--reverse` does, exactly swaps its ascent and descent.
 
-Only tested: tracing the lines and routes, finding which loop holds each loop, label and mark, the
-list of crossings and the amount of the climb, and all the printing. One test makes up land with known
-heights, draws its contours, and expects the key to recover it. Indexes and overflow are checked at
-run time.
+Only tested: tracing the lines and routes, finding which loop holds each loop and mark, gathering
+each contour's labels, the list of crossings and the amount of the climb, and all the printing. One
+test makes up land with known heights, draws its contours, and expects the key to recover it.
+Indexes and overflow are checked at run time.
