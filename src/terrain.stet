@@ -18,7 +18,11 @@ spec fn follows_its_parent(contours: [Contour], at: Int) -> Bool {
   require 0 <= at < contours.size
 
   inner = contours[at]
-  parent = inner.parent else return inner.group == at
+  parent = inner.parent else {
+    // From the open ground, the next line up is at level 1, and the next one down is at level 0.
+    return inner.group == at and inner.level == if inner.is_hollow { 0 } else { 1 }
+  }
+
   if not (0 <= inner.group <= parent < at) { return false }
   outer = contours[parent]
   rise = if outer.is_hollow != inner.is_hollow { 0 } else if inner.is_hollow { -1 } else { 1 }

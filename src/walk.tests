@@ -13,6 +13,13 @@ test "each line crossed counts one interval, and a hollow's counts downhill" {
   expect metres(across_range(each("A", " A"))) == (0.0, 0.0)
 }
 
+test "from open ground, a hill's first line is one interval up and a hollow's is one down" {
+  land = sketch_of([` .-. .-.`, ` | | |v|`, ` '-' '-'`])
+  expect metres(spots_of(land, ["", "  aaA"])) == (10.0, 0.0)
+  expect metres(spots_of(land, ["", "    Aaa"])) == (0.0, 10.0)
+  expect metres(spots_of(land, ["", "    Aa"])) == (0.0, 5.0)
+}
+
 test "starting or ending on a line counts half" {
   expect metres(across_range(" Aa")) == (5.0, 0.0)
   expect metres(across_range(" Aaa")) == (10.0, 0.0)
