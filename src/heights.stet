@@ -48,6 +48,40 @@ spec fn are_together(a: Clue, b: Clue, conflicts: [Conflict]) -> Bool {
   }
 }
 
+// Two labels that each fit their own group still contradict each other.
+spec fn groups_clash(clues: [Clue], interval: Int) -> Bool {
+  any a in clues {
+    any b in clues {
+      contradict(a, b, interval)
+        and fits_its_group(a, clues, interval)
+        and fits_its_group(b, clues, interval)
+    }
+  }
+}
+
+// These are all the labels of one group, and no others.
+spec fn is_one_group(listed: [Clue], clues: [Clue]) -> Bool {
+  listed.size > 0
+    and (every clue in listed {
+      clues.has(clue) and clue.contour.group == listed[0].contour.group
+    })
+    and every clue in clues {
+      if clue.contour.group == listed[0].contour.group { listed.has(clue) }
+    }
+}
+
+spec fn is_justified(conflict: Conflict, clues: [Clue], interval: Int) -> Bool {
+  match conflict {
+    :within_group(listed) => is_one_group(listed, clues)
+      and every clue in listed { not fits_its_group(clue, clues, interval) }
+    :between_groups(listed) => every clue in listed {
+      clues.has(clue)
+        and fits_its_group(clue, clues, interval)
+        and any other in listed { contradict(clue, other, interval) }
+    }
+  }
+}
+
 pub fn deduce(contours: [Contour], clues: [Clue], interval: Interval) -> Survey {
   claim result.heights.size == contours.size
 
@@ -78,6 +112,26 @@ pub fn deduce(contours: [Contour], clues: [Clue], interval: Interval) -> Survey 
     }
   }
 
+  // A conflict within one group costs no other group its heights.
+  claim if not groups_clash(clues, interval) {
+    every at in 0..contours.size {
+      every clue in clues {
+        if clue.contour.group == contours[at].group and fits_its_group(clue, clues, interval) {
+          result.heights[at] is not none
+        }
+      }
+    }
+  }
+
+  // In a conflict between groups, none of them wins.
+  claim if groups_clash(clues, interval) {
+    every height in result.heights { height is none }
+  }
+
+  // A label is listed only with one that it contradicts, and a group's own conflict lists just its
+  // own labels.
+  claim every conflict in result.conflicts { is_justified(conflict, clues, interval) }
+
   // A conflict is reported exactly when two labels contradict each other.
   claim result.conflicts.is_empty() == every a in clues {
     every b in clues { not contradict(a, b, interval) }
@@ -104,20 +158,59 @@ pub fn deduce(contours: [Contour], clues: [Clue], interval: Interval) -> Survey 
   }
 
   verdicts = weigh(contours.size, clues, interval)
-  var conflicts =
-    conflicts_by_group(clues.filter(clue => verdicts[clue.contour.group] is :disputed))
+  disputed = clues.filter(clue => verdicts[clue.contour.group] is :disputed)
   agreed = clues.filter(clue => verdicts[clue.contour.group] is :agreed(_))
-  if agreed.any(clue => clue.height % interval != agreed[0].height % interval) {
+  prove every clue in disputed {
+    clues.has(clue) and not fits_its_group(clue, clues, interval)
+  }
+
+  prove every clue in agreed { clues.has(clue) and fits_its_group(clue, clues, interval) }
+  prove every clue in clues {
+    if fits_its_group(clue, clues, interval) { agreed.has(clue) } else { disputed.has(clue) }
+  }
+
+  var conflicts = conflicts_by_group(disputed)
+  prove every conflict in conflicts { is_justified(conflict, clues, interval) }
+  if not are_whole_intervals_apart(agreed, interval) {
+    prove every a in agreed {
+      any b in agreed { contradict(a, b, interval) }
+    }
+
+    prove groups_clash(clues, interval)
     conflicts.push(:between_groups(agreed))
     return Survey { heights: List.filled(contours.size, none), conflicts }
   }
 
+  prove every a in agreed {
+    every b in agreed { not contradict(a, b, interval) }
+  }
+
+  prove not groups_clash(clues, interval)
+  prove if not disputed.is_empty() { not fits_its_group(disputed[0], clues, interval) }
   heights = contours.map(contour => height_of(contour, verdicts[contour.group], interval))
   Survey { heights, conflicts }
 }
 
+fn are_whole_intervals_apart(clues: [Clue], interval: Interval) -> Bool {
+  claim if result {
+    every a in clues {
+      every b in clues { a.height % interval == b.height % interval }
+    }
+  } else {
+    clues.size > 0 and every a in clues {
+      any b in clues { a.height % interval != b.height % interval }
+    }
+  }
+
+  clues.all(clue => clue.height % interval == clues[0].height % interval)
+}
+
 fn conflicts_by_group(disputed: [Clue]) -> List<Conflict> {
   claim result.is_empty() == disputed.is_empty()
+  claim every conflict in result {
+    conflict is :within_group(listed) and is_one_group(listed, disputed)
+  }
+
   claim every a in disputed {
     every b in disputed {
       if a.contour.group == b.contour.group { are_together(a, b, result) }
@@ -153,6 +246,13 @@ fn weigh(contour_count: Size, clues: [Clue], interval: Interval) -> List<Verdict
   claim result.size == contour_count
   claim every clue in clues { 0 <= clue.contour.group < contour_count }
   claim every group in 0..contour_count { is_fair(result[group], group, clues, interval) }
+  claim every clue in clues {
+    if fits_its_group(clue, clues, interval) {
+      result[clue.contour.group] is :agreed(_)
+    } else {
+      result[clue.contour.group] is :disputed
+    }
+  }
 
   var verdicts = List.filled(contour_count, Verdict.unlabelled)
   for at, clue in clues {

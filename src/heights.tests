@@ -40,6 +40,12 @@ test "separate groups must be whole intervals apart" {
     == ["within [100, 100]", "between [305, 300]"]
 }
 
+test "each disputed group has its own conflict, and a sound one between them is in neither" {
+  found = sketch_of([`.-10-. .-35-. .-50-.`, `'-20-' '-35-' '-61-'`]).survey()
+  expect found.heights == [none, 35, none]
+  expect found.quarrels() == ["within [10, 20]", "within [50, 61]"]
+}
+
 test "two labels on one line can conflict" {
   expect sketch_of([`.-10-.`, `'-20-'`]).survey().quarrels() == ["within [10, 20]"]
   expect sketch_of([`.-10-.`, `'-10-'`]).survey() == Survey { heights: [10], conflicts: [] }
