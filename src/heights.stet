@@ -48,6 +48,10 @@ spec fn are_together(a: Clue, b: Clue, conflicts: [Conflict]) -> Bool {
   }
 }
 
+pub spec fn is_listed(clue: Clue, conflicts: [Conflict]) -> Bool {
+  are_together(clue, clue, conflicts)
+}
+
 // Two labels that each fit their own group still contradict each other.
 spec fn groups_clash(clues: [Clue], interval: Int) -> Bool {
   any a in clues {
@@ -126,6 +130,15 @@ pub fn deduce(contours: [Contour], clues: [Clue], interval: Interval) -> Survey 
   // In a conflict between groups, none of them wins.
   claim if groups_clash(clues, interval) {
     every height in result.heights { height is none }
+  }
+
+  // A label that doesn't settle its group is listed in a conflict.
+  claim every at in 0..contours.size {
+    every clue in clues {
+      if clue.contour.group == contours[at].group and result.heights[at] is none {
+        is_listed(clue, result.conflicts)
+      }
+    }
   }
 
   // A label is listed only with one that it contradicts, and a group's own conflict lists just its

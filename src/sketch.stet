@@ -6,10 +6,15 @@ import ./mistake { Mistake }
 import ./nesting { Nesting }
 import ./page { Page }
 import ./terrain { Outline, Terrain }
-import ./tracing { Loop }
+import ./tracing { Label, Loop }
 
 // A contour has the same index in `loops`, `nesting` and `terrain`.
-pub data Sketch { page: Page, loops: List<Loop>, nesting: Nesting, terrain: Terrain }
+pub type Sketch {
+  pub readonly page: Page,
+  pub readonly loops: List<Loop>,
+  pub readonly nesting: Nesting,
+  pub readonly terrain: Terrain,
+} where loops.size == terrain.contours.size
 
 pub const hollow_mark: Char = 'v'
 
@@ -30,6 +35,39 @@ pub fn Sketch.read(page: Page) -> Sketch {
 }
 
 pub fn Sketch.survey(self) -> Survey {
+  claim result.heights.size == @loops.size
+
+  // No label is ignored: either its contour has its height, or it's listed in a conflict.
+  claim every index in 0..@loops.size {
+    every label in @loops[index].labels {
+      if result.heights[index] is some(height) {
+        height == label.height
+      } else {
+        heights.is_listed(@clue(index, label), result.conflicts)
+      }
+    }
+  }
+
+  heights.deduce(@terrain.contours, @clues(), @page.interval)
+}
+
+spec fn Sketch.clue(self, index: Int, label: Label) -> Clue {
+  require 0 <= index < @terrain.contours.size
+
+  Clue { cell: label.cell, height: label.height, index, contour: @terrain.contours[index] }
+}
+
+fn Sketch.clues(self) -> List<Clue> {
+  // Every label is a clue, with the contour that it's on, and nothing else is.
+  claim every index in 0..@loops.size {
+    every label in @loops[index].labels { result.has(@clue(index, label)) }
+  }
+
+  claim every clue in result {
+    0 <= clue.index < @loops.size
+      and any label in @loops[clue.index].labels { clue == @clue(clue.index, label) }
+  }
+
   var clues = List<Clue>()
   for index, contour in @terrain.contours {
     for label in @loops[index].labels {
@@ -37,5 +75,5 @@ pub fn Sketch.survey(self) -> Survey {
     }
   }
 
-  heights.deduce(@terrain.contours, clues, @page.interval)
+  clues
 }
