@@ -29,7 +29,23 @@ pub fn ink_at(page: Page, cell: Cell) -> Ink? {
   if separates_thousands { :digit } else { ink_of(char) }
 }
 
-pub fn is_in_label(page: Page, cell: Cell) -> Bool { ink_at(page, cell) is some(:digit) }
+pub fn is_in_label(page: Page, cell: Cell) -> Bool {
+  claim result == is_numeral(page, cell.line, cell.column)
+
+  ink_at(page, cell) is some(:digit)
+}
+
+// A digit, or an apostrophe that has a digit before it and three after it.
+pub spec fn is_numeral(page: Page, line: Int, column: Int) -> Bool {
+  page.typed(line, column) is '0'..='9'
+    or (page.typed(line, column) == '\''
+      and page.typed(line, column - 1) is '0'..='9'
+      and every right in 1..=3 { page.typed(line, column + right) is '0'..='9' })
+}
+
+pub spec fn starts_label(page: Page, cell: Cell) -> Bool {
+  is_numeral(page, cell.line, cell.column) and not is_numeral(page, cell.line, cell.column - 1)
+}
 
 // The ways that two neighbours can join, firmest first.
 pub type Bond =

@@ -42,8 +42,15 @@ fn read_interval(line: Str) -> Interval? {
   Interval.of(try lower.trim_prefix(keyword).trim_suffix("m").trim().to_int())
 }
 
+pub spec fn Page.typed(self, line: Int, column: Int) -> Char {
+  (down, across) = (line - @interval_line - 1, column - 1)
+  if 0 <= down < @rows.size and 0 <= across < @rows[down].size { @rows[down][across] } else { ' ' }
+}
+
 // The page is blank beyond what was typed.
 pub fn Page.at(self, cell: Cell) -> Char {
+  claim result == @typed(cell.line, cell.column)
+
   row = @rows.get(cell.line - @interval_line - 1) else return ' '
   row.get(cell.column - 1) else ' '
 }
@@ -60,14 +67,33 @@ pub fn Page.put(edit self, cell: Cell, char: Char) {
 
 // Returns the drawing's matching cells, in reading order.
 pub fn Page.cells_where(self, matches: fn(Char) -> Bool) -> List<Cell> {
+  claim every cell: Cell {
+    if @has_match(cell, matches) { result.has(cell) }
+  }
+
   var cells = List<Cell>()
   for down, row in @rows {
+    invariant every cell: Cell {
+      if cell.line <= @interval_line + down and @has_match(cell, matches) { cells.has(cell) }
+    }
+
+    line = @interval_line + down + 1
     for across, char in row {
-      if matches(char) {
-        cells.push(Cell { line: @interval_line + down + 1, column: across + 1 })
+      invariant every cell: Cell {
+        if (cell.line < line or (cell.line == line and cell.column <= across))
+            and @has_match(cell, matches) {
+          cells.has(cell)
+        }
       }
+
+      if matches(char) { cells.push(Cell { line, column: across + 1 }) }
     }
   }
 
   cells
+}
+
+spec fn Page.has_match(self, cell: Cell, matches: fn(Char) -> Bool) -> Bool {
+  char = @typed(cell.line, cell.column)
+  char != ' ' and matches(char)
 }

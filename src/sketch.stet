@@ -1,7 +1,7 @@
 // Reads a whole sketch: its contours, their labels and its hollow marks.
 import ./grid { Cell }
 import ./heights { Clue, Survey }
-import ./ink { ink_of }
+import ./ink { ink_of, starts_label }
 import ./mistake { Mistake }
 import ./nesting { Nesting }
 import ./page { Page }
@@ -15,6 +15,11 @@ pub type Sketch {
   pub readonly nesting: Nesting,
   pub readonly terrain: Terrain,
 } where loops.size == terrain.contours.size
+  // Every number on the page is a label, and only of a loop that runs through it.
+  claim every cell: Cell {
+    if starts_label(@page, cell) { tracing.has_label_at(@loops, cell) }
+  }
+  claim every found in @loops { tracing.runs_through(@page, found.cells, found.labels) }
 
 pub const hollow_mark: Char = 'v'
 

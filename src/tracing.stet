@@ -2,8 +2,10 @@
 //
 // Every character of a line joins exactly two others. The firmest bonds are made first, and a
 // character that has both its joins takes no more, so lines can run side by side without a gap.
+part piece_rules
+
 import ./grid { Cell, Step }
-import ./ink { Bond, ink_at, ink_of, is_in_label }
+import ./ink { Bond, ink_at, ink_of, is_in_label, is_numeral, starts_label }
 import ./mistake { Mistake }
 import ./page { Page }
 
@@ -22,6 +24,8 @@ type Piece { cell: Cell, width: Int = 1, joins: List<Join> = [] }
 type End { piece: Int, cell: Cell }
 type Join { from: End, to: End }
 
+fn Join.reversed(self) -> Join { Join { from: @to, to: @from } }
+
 // From these four, every pair of neighbours is seen once.
 const forward_steps = [
   Step { down: 0, right: 1 },
@@ -30,11 +34,49 @@ const forward_steps = [
   Step { down: 1, right: 1 },
 ]
 
+pub spec fn has_label_at(loops: [Loop], cell: Cell) -> Bool {
+  any found in loops {
+    any label in found.labels { label.cell == cell }
+  }
+}
+
+// The cell is `first`, or a later character of the same number.
+spec fn is_part_of(page: Page, first: Cell, cell: Cell) -> Bool {
+  cell.line == first.line
+    and first.column <= cell.column
+    and every column in first.column + 1..cell.column + 1 { is_numeral(page, first.line, column) }
+}
+
+// Each label is a number on the page, and the line runs through that number.
+pub spec fn runs_through(page: Page, cells: [Cell], labels: [Label]) -> Bool {
+  every label in labels {
+    starts_label(page, label.cell) and any cell in cells { is_part_of(page, label.cell, cell) }
+  }
+}
+
 // Returns loops that neither cross nor share a cell. They're in the reading order of their first
 // characters, so each comes after all that enclose it.
 pub fn find_loops(page: Page) -> List<Loop> {
+  // Every number on the page becomes a label, and only of a loop that runs through it.
+  claim if succeeds {
+    every cell: Cell {
+      if starts_label(page, cell) { has_label_at(result, cell) }
+    }
+  }
+
+  claim if succeeds {
+    every found in result { runs_through(page, found.cells, found.labels) }
+  }
+
   var pieces = find_pieces(page)
-  for joins in possible_joins(page, pieces) { join_free_ends(edit pieces, joins) }
+  spec unjoined = pieces
+  for joins in possible_joins(page, pieces) {
+    invariant have_same_cells(pieces, unjoined) and are_joined_in_place(pieces)
+
+    join_free_ends(edit pieces, joins)
+  }
+
+  prove every piece in pieces { piece.is_on(page) }
   if pieces.first_where(piece => piece.joins.size < 2) is some(loose) {
     fail Mistake { cell: loose.cell, problem: :open_line }
   }
@@ -43,6 +85,15 @@ pub fn find_loops(page: Page) -> List<Loop> {
 
   var loops = List<Loop>(), is_traced = List.filled(pieces.size, false)
   for start in 0..pieces.size {
+    invariant is_traced.size == pieces.size and every at in 0..start { is_traced[at] }
+    invariant every at in 0..pieces.size {
+      if is_traced[at] and starts_label(page, pieces[at].cell) {
+        has_label_at(loops, pieces[at].cell)
+      }
+    }
+
+    invariant every found in loops { runs_through(page, found.cells, found.labels) }
+
     if not is_traced[start] { loops.push(follow(page, pieces, start, edit is_traced)) }
   }
 
@@ -50,16 +101,48 @@ pub fn find_loops(page: Page) -> List<Loop> {
 }
 
 fn find_pieces(page: Page) -> List<Piece> {
+  claim every cell: Cell {
+    if starts_label(page, cell) {
+      any piece in result { piece.cell == cell }
+    }
+  }
+
+  claim every piece in result { piece.is_on(page) and piece.joins.is_empty() }
+
   var pieces = List<Piece>()
-  for cell in page.cells_where(char => ink_of(char) is not none) {
-    if is_in_label(page, cell) and is_in_label(page, Cell { ..cell, column: cell.column - 1 }) {
-      pieces[pieces.size - 1].width += 1
-    } else {
+  inked = page.cells_where(char => ink_of(char) is not none)
+  prove every cell: Cell {
+    if starts_label(page, cell) { inked.has(cell) }
+  }
+
+  for at, cell in inked {
+    invariant every seen in inked[..at] {
+      if starts_label(page, seen) {
+        any piece in pieces { piece.cell == seen }
+      }
+    }
+
+    invariant every piece in pieces { piece.is_on(page) and piece.joins.is_empty() }
+
+    if not is_in_label(page, cell) {
       pieces.push(Piece { cell })
+    } else if not is_in_label(page, Cell { ..cell, column: cell.column - 1 }) {
+      pieces.push(Piece { cell, width: label_width(page, cell) })
     }
   }
 
   pieces
+}
+
+fn label_width(page: Page, first: Cell) -> Int {
+  claim result >= 1
+  claim every column in first.column + 1..first.column + result {
+    is_numeral(page, first.line, column)
+  }
+
+  var width = 1
+  while is_in_label(page, Cell { ..first, column: first.column + width }) { width += 1 }
+  width
 }
 
 fn Piece.cells(self) -> List<Cell> {
@@ -70,15 +153,33 @@ fn Piece.spans(self, column: Int) -> Bool { @cell.column <= column < @cell.colum
 
 // Returns a list for each kind of bond, firmest first.
 fn possible_joins(page: Page, pieces: [Piece]) -> List<List<Join>> {
+  claim every joins in result {
+    every join in joins { join.is_in(pieces) }
+  }
+
   var owners = Map<Cell, Int>()
   for index, piece in pieces {
-    for cell in piece.cells() { owners[cell] = index }
+    invariant are_owners(owners, pieces)
+
+    for cell in piece.cells() {
+      invariant are_owners(owners, pieces)
+
+      owners[cell] = index
+    }
   }
 
   var by_bond = List.filled(Bond.all.size, List<Join>())
   for cell, piece in owners {
+    invariant every joins in by_bond {
+      every join in joins { join.is_in(pieces) }
+    }
+
     here = ink_at(page, cell) else panic("pieces are made of ink")
     for step in forward_steps {
+      invariant every joins in by_bond {
+        every join in joins { join.is_in(pieces) }
+      }
+
       next = cell.after(step)
       there = ink_at(page, next) else continue
       bond = ink.bond(here, there, step) else continue
@@ -100,11 +201,16 @@ fn possible_joins(page: Page, pieces: [Piece]) -> List<List<Join>> {
 // The joins are equally firm, so if a piece is offered more than it can take, there's no telling
 // which were meant.
 fn join_free_ends(edit pieces: [Piece], joins: [Join]) {
+  proved require are_joined_in_place(pieces) and every join in joins { join.is_in(pieces) }
+  claim if succeeds {
+    have_same_cells(pieces, old pieces) and are_joined_in_place(pieces)
+  }
+
   free = joins.filter(
     join => pieces[join.from.piece].joins.size < 2 and pieces[join.to.piece].joins.size < 2
   )
   for join in free {
-    for way in [join, Join { from: join.to, to: join.from }] {
+    for way in [join, join.reversed()] {
       edit piece = pieces[way.from.piece]
       if piece.joins.size == 2 { fail Mistake { cell: way.from.cell, problem: :forked_line } }
       piece.joins.push(way)
@@ -127,8 +233,34 @@ fn refuse_crossings(pieces: [Piece]) {
 }
 
 fn follow(page: Page, pieces: [Piece], start: Int, edit is_traced: [Bool]) -> Loop {
-  var cells = List<Cell>(), labels = List<Label>(), arrival = pieces[start].joins[0]
+  proved require is_traced.size == pieces.size and are_joined_in_place(pieces)
+  proved require every piece in pieces { piece.is_on(page) }
+  claim if succeeds {
+    is_traced[start] and runs_through(page, result.cells, result.labels)
+  }
+
+  claim if succeeds {
+    every at in 0..pieces.size {
+      if (old is_traced)[at] {
+        is_traced[at]
+      } else if is_traced[at] and starts_label(page, pieces[at].cell) {
+        any label in result.labels { label.cell == pieces[at].cell }
+      }
+    }
+  }
+
+  var cells = List<Cell>(), labels = List<Label>(), arrival = pieces[start].joins[1].reversed()
   while not is_traced[arrival.to.piece] {
+    invariant (is_traced[start] or arrival.to.piece == start) and arrival.is_in(pieces)
+    invariant runs_through(page, cells, labels)
+    invariant every at in 0..pieces.size {
+      if (old is_traced)[at] {
+        is_traced[at]
+      } else if is_traced[at] and starts_label(page, pieces[at].cell) {
+        any label in labels { label.cell == pieces[at].cell }
+      }
+    }
+
     is_traced[arrival.to.piece] = true
     piece = pieces[arrival.to.piece]
     departure = piece.joins.first_where(join => join.to != arrival.from)
@@ -138,6 +270,8 @@ fn follow(page: Page, pieces: [Piece], start: Int, edit is_traced: [Bool]) -> Lo
     var cell = arrival.to.cell
     cells.push(cell)
     while cell != departure.from.cell {
+      invariant cells.has(arrival.to.cell) and runs_through(page, cells, labels)
+
       cell.column += (departure.from.cell.column - cell.column).sign()
       cells.push(cell)
     }
@@ -151,6 +285,8 @@ fn follow(page: Page, pieces: [Piece], start: Int, edit is_traced: [Bool]) -> Lo
 }
 
 fn read_label(page: Page, piece: Piece) -> Label {
+  claim if succeeds { result.cell == piece.cell }
+
   var digits = ""
   for cell in piece.cells() { digits.push_char(page.at(cell)) }
   too_large = Mistake { cell: piece.cell, problem: :label_too_large }
