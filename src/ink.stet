@@ -47,6 +47,24 @@ pub spec fn starts_label(page: Page, cell: Cell) -> Bool {
   is_numeral(page, cell.line, cell.column) and not is_numeral(page, cell.line, cell.column - 1)
 }
 
+// These cells hold all of one number, and nothing else.
+pub spec fn is_number(page: Page, first: Cell, width: Int) -> Bool {
+  starts_label(page, first)
+    and width >= 1
+    and not is_numeral(page, first.line, first.column + width)
+    and every column in first.column + 1..first.column + width {
+      is_numeral(page, first.line, column)
+    }
+}
+
+// The value of the digits in these cells.
+pub spec fn number_in(page: Page, first: Cell, width: Int) -> Int {
+  if width <= 0 { return 0 }
+  (before, last) =
+    (number_in(page, first, width - 1), page.typed(first.line, first.column + width - 1))
+  if last is '0'..='9' { 10 * before + Int(last) - Int('0') } else { before }
+}
+
 // The ways that two neighbours can join, firmest first.
 pub type Bond =
   | in_line              // --

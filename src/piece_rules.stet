@@ -2,12 +2,13 @@
 // lost.
 part of tracing
 
-// A piece doesn't start in the middle of a number, and only a number is wider than one cell.
+// A piece is a whole number, or one character of a line.
 spec fn Piece.is_on(self, page: Page) -> Bool {
-  (if is_numeral(page, @cell.line, @cell.column) { starts_label(page, @cell) } else { true })
-    and every column in @cell.column + 1..@cell.column + @width {
-      is_numeral(page, @cell.line, column)
-    }
+  if is_numeral(page, @cell.line, @cell.column) {
+    is_number(page, @cell, @width)
+  } else {
+    @width == 1
+  }
 }
 
 spec fn owns(pieces: [Piece], owner: Int, cell: Cell) -> Bool {

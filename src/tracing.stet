@@ -5,7 +5,7 @@
 part piece_rules
 
 import ./grid { Cell, Step }
-import ./ink { Bond, ink_at, ink_of, is_in_label, is_numeral, starts_label }
+import ./ink { Bond, ink_at, ink_of, is_in_label, is_number, is_numeral, number_in, starts_label }
 import ./mistake { Mistake }
 import ./page { Page }
 
@@ -40,17 +40,16 @@ pub spec fn has_label_at(loops: [Loop], cell: Cell) -> Bool {
   }
 }
 
-// The cell is `first`, or a later character of the same number.
-spec fn is_part_of(page: Page, first: Cell, cell: Cell) -> Bool {
-  cell.line == first.line
-    and first.column <= cell.column
-    and every column in first.column + 1..cell.column + 1 { is_numeral(page, first.line, column) }
-}
-
-// Each label is a number on the page, and the line runs through that number.
+// Each label has the value of a whole number on the page, and the line runs through that number.
 pub spec fn runs_through(page: Page, cells: [Cell], labels: [Label]) -> Bool {
   every label in labels {
-    starts_label(page, label.cell) and any cell in cells { is_part_of(page, label.cell, cell) }
+    any width: Int {
+      is_number(page, label.cell, width)
+        and label.height == number_in(page, label.cell, width)
+        and any cell in cells {
+          cell.line == label.cell.line and 0 <= cell.column - label.cell.column < width
+        }
+    }
   }
 }
 
@@ -135,7 +134,7 @@ fn find_pieces(page: Page) -> List<Piece> {
 }
 
 fn label_width(page: Page, first: Cell) -> Int {
-  claim result >= 1
+  claim result >= 1 and not is_numeral(page, first.line, first.column + result)
   claim every column in first.column + 1..first.column + result {
     is_numeral(page, first.line, column)
   }
@@ -285,11 +284,18 @@ fn follow(page: Page, pieces: [Piece], start: Int, edit is_traced: [Bool]) -> Lo
 }
 
 fn read_label(page: Page, piece: Piece) -> Label {
-  claim if succeeds { result.cell == piece.cell }
+  claim if succeeds {
+    result.cell == piece.cell and result.height == number_in(page, piece.cell, piece.width)
+  }
 
-  var digits = ""
-  for cell in piece.cells() { digits.push_char(page.at(cell)) }
-  too_large = Mistake { cell: piece.cell, problem: :label_too_large }
-  number = digits.replace("'", "").to_int() else fail too_large
-  Label { cell: piece.cell, height: u32.of(number) else fail too_large }
+  var height: u32 = 0
+  for at, cell in piece.cells() {
+    invariant height == number_in(page, piece.cell, at)
+
+    digit = page.at(cell).to_digit(10) else continue
+    height = u32.of(10 * Int(height) + digit)
+      else fail Mistake { cell: piece.cell, problem: :label_too_large }
+  }
+
+  Label { cell: piece.cell, height }
 }
