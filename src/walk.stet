@@ -6,6 +6,7 @@ import ./heights { Survey }
 import ./nesting { Place }
 import ./page { Interval }
 import ./sketch { Sketch }
+import ./terrain { Terrain }
 
 // What's underfoot at one point of a route.
 pub data Spot {
@@ -21,9 +22,46 @@ pub data Line { index: Int, group: Int, level: Int, datum: Int? }
 // Both are in half metres, since half of an odd interval isn't whole.
 pub data Climb { ascent: Int, descent: Int }
 
+// The height changes only on stepping onto or off a line, and then by half an interval.
+pub spec fn is_unbroken(spots: [Spot]) -> Bool {
+  every at in 1..spots.size { leads_to(spots[at - 1], spots[at]) }
+}
+
+spec fn leads_to(from: Spot, to: Spot) -> Bool {
+  if (from.line is none) == (to.line is none) {
+    from == to
+  } else {
+    to.halves == from.halves + 1 or to.halves == from.halves - 1
+  }
+}
+
 // Returns a spot for each point of the route.
 pub fn spots_along(cells: [Cell], sketch: Sketch, survey: Survey) -> List<Spot> {
-  grid.points_along(cells).map(point => spot_at(sketch.nesting.place(point), sketch, survey))
+  claim is_unbroken(result)
+
+  places = grid.points_along(cells).map(point => sketch.nesting.place(point))
+
+  // The geometry isn't proved, and a key that has missed a line would look as good as any other.
+  is_continuous = every at in 1..places.size { adjoin(places[at - 1], places[at], sketch.terrain) }
+  if not is_continuous {
+    panic("a route can't enter or leave a loop without meeting its line")
+  }
+
+  places.map(place => spot_at(place, sketch, survey))
+}
+
+// Two places adjoin if they're the same, or are a line and the ground on either side of it.
+fn adjoin(from: Place, to: Place, terrain: Terrain) -> Bool {
+  from == to or is_edge_of(from, to, terrain) or is_edge_of(to, from, terrain)
+}
+
+fn is_edge_of(line: Place, ground: Place, terrain: Terrain) -> Bool {
+  :on(index) = line else return false
+  match ground {
+    :open_ground => terrain.contours[index].parent is none
+    :inside(around) => around == index or terrain.contours[index].parent == around
+    :on(_) => false
+  }
 }
 
 fn spot_at(place: Place, sketch: Sketch, survey: Survey) -> Spot {

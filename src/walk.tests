@@ -43,3 +43,10 @@ test "a ridge with no cell inside it is still climbed" {
   ridge = sketch_of([` ++`, ` ||`, ` ++`])
   expect metres(spots_of(ridge, ["", "Aaaa"])) == (10.0, 10.0)
 }
+
+test "a line adjoins only the ground on its two sides" {
+  terrain = sketch_of(range).terrain
+  inwards: List<Place> = [:open_ground, :on(0), :inside(0), :on(1), :inside(1)]
+  (from, to) = (each(0..inwards.size), each(0..inwards.size))
+  expect adjoin(inwards[from], inwards[to], terrain) == ((from - to).abs() <= 1)
+}
