@@ -13,11 +13,32 @@ pub fn reversing_swaps_the_climb(cells: [Cell], sketch: Sketch, survey: Survey) 
 
   (outward, homeward) =
     (climb_over(there, sketch.page.interval), climb_over(back, sketch.page.interval))
-  proof filter_backwards(there, spot => spot.line is none)
-  proof filter_backwards(there, spot => spot.line is not none)
-  prove stations(back) == stations(there).reversed()
-  prove datums(back) == datums(there).reversed()
+  proof counted_backwards(there, back, sketch.page.interval)
   outward.ascent == homeward.descent and outward.descent == homeward.ascent
+}
+
+proof fn counted_backwards(there: [Spot], back: [Spot], interval: Int) {
+  require there.size > 0, back == there.reversed()
+  claim counted(:uphill, back, interval) == counted(:downhill, there, interval)
+  claim counted(:downhill, back, interval) == counted(:uphill, there, interval)
+
+  filter_backwards(there, spot => spot.line is none)
+  filter_backwards(there, spot => spot.line is not none)
+  totals_swap(all_stations(there), all_stations(back))
+  totals_swap(datums_before(there, there.size), datums_before(back, back.size))
+  lists_add_up(:uphill, there, interval)
+  lists_add_up(:downhill, there, interval)
+  lists_add_up(:uphill, back, interval)
+  lists_add_up(:downhill, back, interval)
+}
+
+proof fn totals_swap(there: [Int?], back: [Int?]) {
+  require back == there.reversed()
+  claim gain(back) == loss(there) and loss(back) == gain(there)
+
+  gain_backwards(there)
+  gain_backwards(back)
+  prove back.reversed() == there
 }
 
 proof fn filter_backwards(spots: [Spot], is_kept: fn(Spot) -> Bool) {

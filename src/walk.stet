@@ -1,5 +1,5 @@
 // Lays a route on the terrain, and counts its climb.
-part reversal
+part reversal, tally
 
 import ./grid { Cell }
 import ./heights { Survey }
@@ -37,6 +37,12 @@ spec fn leads_to(from: Spot, to: Spot) -> Bool {
 
 // Returns a spot for each point of the route.
 pub fn spots_along(cells: [Cell], sketch: Sketch, survey: Survey) -> List<Spot> {
+  spec points = grid.points_along(cells)
+  claim result.size == points.size
+  claim every at in 0..points.size {
+    result[at] == spot_at(sketch.nesting.place(points[at]), sketch, survey)
+  }
+
   claim is_unbroken(result)
 
   places = grid.points_along(cells).map(point => sketch.nesting.place(point))
@@ -82,10 +88,29 @@ fn spot_at(place: Place, sketch: Sketch, survey: Survey) -> Spot {
   }
 }
 
+// How many metres the last group that a route meets lies above the first. It counts as 0 if
+// the route meets no known height, and is none if it meets both known and unknown ones.
+spec fn datum_shift(spots: [Spot]) -> Int? {
+  if every spot in spots { spot.line?.datum is none } { return 0 }
+  if any spot in spots { spot.line is some(line) and line.datum is none } { return none }
+  (try latest_datum(spots, spots.size)) - (try first_datum(spots, spots.size))
+}
+
 // Counts the lines crossed, and the difference between one group and the next where that's known.
 pub fn climb_over(spots: [Spot], interval: Interval) -> Climb {
   require spots.size > 0
+  claim result.ascent == counted(:uphill, spots, interval)
+  claim result.descent == counted(:downhill, spots, interval)
 
+  // No height is gained or lost on the way: a route ends as far above its start as its totals say.
+  claim if datum_shift(spots) is some(shift) {
+    result.ascent - result.descent
+      == (spots[spots.size - 1].halves - spots[0].halves) * interval + 2 * shift
+  }
+
+  proof lists_add_up(:uphill, spots, interval)
+  proof lists_add_up(:downhill, spots, interval)
+  proof tallies_balance(spots, spots.size)
   within = changes(stations(spots))
   between = changes(datums(spots))
   Climb {
@@ -97,18 +122,21 @@ pub fn climb_over(spots: [Spot], interval: Interval) -> Climb {
 // Contours count only at the route's ends, so that one that's merely touched adds nothing.
 fn stations(spots: [Spot]) -> List<Int?> {
   require spots.size > 0
+  claim result == all_stations(spots)
 
   ground = spots.filter(spot => spot.line is none)
   ([spots[0]] + ground + [spots[spots.size - 1]]).map(spot => some(spot.halves))
 }
 
 fn datums(spots: [Spot]) -> List<Int?> {
+  claim result == datums_before(spots, spots.size)
+
   spots.filter(spot => spot.line is not none).map(spot => spot.line?.datum)
 }
 
 // Adds up the rises and the falls between neighbours that are both known, in their own unit.
 fn changes(values: [Int?]) -> Climb {
-  claim result.ascent == gain(values) and result.descent == gain(values.reversed())
+  claim result.ascent == gain(values) and result.descent == loss(values)
 
   var total = Climb { ascent: 0, descent: 0 }
   for at in 1..values.size {
@@ -122,6 +150,5 @@ fn changes(values: [Int?]) -> Climb {
     if to > from { total.ascent += to - from } else { total.descent += from - to }
   }
 
-  proof gain_backwards(values)
   total
 }
