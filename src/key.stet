@@ -10,6 +10,8 @@ import ./route_key
 import ./sketch { Sketch }
 
 pub fn write(sketch: Sketch, survey: Survey, routes: [Route]) -> Text {
+  proved require sketch.has_shape_of(survey)
+
   var sections: List<Text> = [heading(sketch.page)]
   for conflict in survey.conflicts { sections.push(conflict_table(conflict, sketch)) }
   if not sketch.loops.is_empty() { sections.push(completed.draw(sketch, survey, routes)) }

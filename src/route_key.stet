@@ -1,35 +1,36 @@
 // Writes a route's part of the answer key.
 import unicode
-import ./crossings { Meeting, unseen_rise }
 import ./figures { half_of, height_text, rise_text }
 import ./grid { points_per_step }
 import ./heights { Survey }
+import ./logbook { Logbook }
 import ./overlay { Route }
-import ./page { Interval }
 import ./profile
 import ./sketch { Sketch }
-import ./walk { Climb }
+import ./walk
 
 pub fn write(route: Route, sketch: Sketch, survey: Survey) -> Text {
+  proved require sketch.has_shape_of(survey)
+
   interval = sketch.page.interval
   spots = walk.spots_along(route.cells, sketch, survey)
-  meetings = crossings.meetings(spots)
+  book = Logbook.of(spots, interval)
   steps = route.cells.size - 1
   "Route {route.name}: {steps.with_noun("step", "steps")} from {route.cells[0]} to {route.cells[steps]}\n"
-    + crossing_table(route, meetings, survey, interval)
-    + totals(walk.climb_over(spots, interval), meetings)
-    + profile.draw(spots, meetings, interval)
+    + crossing_table(route, book, survey)
+    + totals(book)
+    + profile.draw(spots, book.meetings, interval)
 }
 
-fn crossing_table(route: Route, meetings: [Meeting], survey: Survey, interval: Interval) -> Text {
-  if meetings.is_empty() { return "It meets no contour.\n" }
+fn crossing_table(route: Route, book: Logbook, survey: Survey) -> Text {
+  if book.entries.is_empty() { return "It meets no contour.\n" }
 
   var rows: List<List<Text>> = [["Step", "At", "Route", "Contour", "Height", "Climb"]]
-  for at, meeting in meetings {
-    unseen = if at == 0 { some(0) } else { unseen_rise(meetings[at - 1].line, meeting.line) }
-    if unseen != 0 {
-      climb = if unseen is some(metres) { rise_text(2 * metres) } else { "unknown" }
+  for entry in book.entries {
+    climb = if entry.rise is some(rise) { rise_text(rise) } else { "unknown" }
+    meeting = entry.meeting else {
       rows.push(["", "", "open ground", "", "", climb])
+      continue
     }
 
     rows.push([
@@ -38,20 +39,14 @@ fn crossing_table(route: Route, meetings: [Meeting], survey: Survey, interval: I
       meeting.action.words,
       "{meeting.line.index + 1}",
       height_text(survey.heights[meeting.line.index]),
-      rise_text(meeting.rise(interval)),
+      climb,
     ])
   }
 
   unicode.format_table(rows, [:right, :left, :left, :right, :right, :right])
 }
 
-fn totals(climb: Climb, meetings: [Meeting]) -> Text {
-  counted = "Ascent {half_of(climb.ascent)} m, descent {half_of(climb.descent)} m"
-  for at in 1..meetings.size {
-    if unseen_rise(meetings[at - 1].line, meetings[at].line) is none {
-      return "{counted}, not counting open ground whose climb is unknown\n"
-    }
-  }
-
-  "{counted}\n"
+fn totals(book: Logbook) -> Text {
+  caveat = if book.is_complete() { "" } else { ", not counting open ground whose climb is unknown" }
+  "Ascent {half_of(book.climb.ascent)} m, descent {half_of(book.climb.descent)} m{caveat}\n"
 }

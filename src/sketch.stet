@@ -39,8 +39,22 @@ pub fn Sketch.read(page: Page) -> Sketch {
   Sketch { page, loops, nesting, terrain: Terrain.of(outlines) }
 }
 
+// A group's heights are all unknown, or else are as far apart as its contours' levels say.
+pub spec fn Sketch.has_shape_of(self, survey: Survey) -> Bool {
+  contours = @terrain.contours
+  survey.heights.size == contours.size and every a in 0..contours.size {
+    every b in 0..contours.size {
+      if contours[a].group == contours[b].group and survey.heights[a] is some(from) {
+        survey.heights[b] is some(to)
+          and to - contours[b].level * @page.interval == from - contours[a].level * @page.interval
+      }
+    }
+  }
+}
+
 pub fn Sketch.survey(self) -> Survey {
   claim result.heights.size == @loops.size
+  claim @has_shape_of(result)
 
   // No label is ignored: either its contour has its height, or it's listed in a conflict.
   claim every index in 0..@loops.size {

@@ -35,6 +35,16 @@ spec fn leads_to(from: Spot, to: Spot) -> Bool {
   }
 }
 
+pub spec fn has_one_datum_per_group(spots: [Spot]) -> Bool {
+  every first in spots {
+    every second in spots {
+      if first.line is some(a) and second.line is some(b) and a.group == b.group {
+        a.datum == b.datum
+      }
+    }
+  }
+}
+
 // Returns a spot for each point of the route.
 pub fn spots_along(cells: [Cell], sketch: Sketch, survey: Survey) -> List<Spot> {
   spec points = grid.points_along(cells)
@@ -44,6 +54,7 @@ pub fn spots_along(cells: [Cell], sketch: Sketch, survey: Survey) -> List<Spot> 
   }
 
   claim is_unbroken(result)
+  claim if sketch.has_shape_of(survey) { has_one_datum_per_group(result) }
 
   places = grid.points_along(cells).map(point => sketch.nesting.place(point))
 
