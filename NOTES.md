@@ -29,7 +29,11 @@
 - Lines and routes run from one character's centre to the next. A route can therefore cross a
   diagonal line at a half step, and the key then gives the cell before the crossing.
 - A sketch has no horizontal scale. Distance is in steps of one character, diagonal or not.
-- A route takes a straight step in preference to a diagonal one. A lone capital is a route of 0 steps.
+- Between neighbouring letters, a route takes a straight step in preference to a diagonal one. A lone
+  capital is a route of 0 steps.
+- If a route could pass under others in several ways, it prefers one that comes out at a loose end,
+  then one that crosses them where they run straight, then one that keeps its heading, and then one
+  that isn't diagonal. A tie is refused.
 - Routes are listed by overlay, and then alphabetically. Separate overlays may reuse a letter.
 - A profile is scaled down to about 80 columns and 24 rows, and `^` or `v` marks a ridge or gully
   narrower than a column. Open ground is drawn as an even slope, or splits the profile in two if its

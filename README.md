@@ -57,7 +57,9 @@ on its line.
                                                    '-----'
 
 Where two routes cross, either letter may be on top. Put routes that share a start, an end or a bend
-on separate overlays. A route can't touch itself, so end a round trip a space short of its start.
+on separate overlays. Do the same if a route starts or bends just before it goes under another, and
+could come out at two of its loose ends. A route can't touch itself, so end a round trip a space
+short of its start.
 
 ## The key
 

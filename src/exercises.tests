@@ -1,9 +1,12 @@
 // Sets exercises on made-up landscapes, and compares the printed key with the land itself.
 import random
+import ./grid { Cell }
 import ./key
 import ./landscape { Chart, Ground, Landscape }
+import ./overlay { Route }
 import ./page { Page }
 import ./sketch { Sketch }
+import ./trails
 
 type Exercise { land: Landscape, chart: Chart }
 
@@ -13,9 +16,9 @@ fn Exercise.new(edit rng: random.Rng) -> Exercise {
 }
 
 // Returns the lines of each of the key's sections that start with `title`, without their padding.
-fn Exercise.printed(self, title: Str) -> List<List<Text>> {
+fn Exercise.printed(self, title: Str, routes: [Route] = []) -> List<List<Text>> {
   sketch = Sketch.read(Page.read(@chart.text(@land.interval)))
-  text = key.write(sketch, sketch.survey(), [])
+  text = key.write(sketch, sketch.survey(), routes)
   text.split_text("\n\n")
     .filter(section => section.starts_with(title))
     .map(section => { section.lines().map(line => line.words().list().join(" ")) })
@@ -96,4 +99,81 @@ test "a wrong label puts all of its group's labels in one conflict, and no other
 
   expect exercise.printed("Conflict").map(lines => lines[2..].sorted()).sorted()
     == expected.sorted()
+}
+
+// Returns what's underfoot at each quarter of a step.
+fn Exercise.underfoot(self, cells: [Cell]) -> List<Ground> {
+  List.filled_by(
+    4 * cells.size - 3,
+    at => @land.ground(cells[at / 4], cells[at.ceil_div(4)], at % 4),
+  )
+}
+
+fn signed(metres: F64) -> Text {
+  if metres > 0.0 { "+{metres} m" } else { "{metres} m" }
+}
+
+fn words_for(is_start: Bool, is_end: Bool, rise: F64) -> Str {
+  if is_start {
+    return if is_end { "stays on" } else { "starts on" }
+  }
+
+  if is_end { return "ends on" }
+  if rise > 0.0 { "crosses up" } else if rise < 0.0 { "crosses down" } else { "touches" }
+}
+
+fn Exercise.route_key(self, route: Route) -> List<Text> {
+  path = @underfoot(route.cells)
+  var rows = List<Text>(), rises = List<F64>(), caveat = "", previous: Ground? = none
+  for at, line in path {
+    if not line.is_line() or path.get(at - 1) == line { continue }
+    if previous is some(left) and @group(left) != @group(line) {
+      slope = F64(@land.bases[@group(line)] - @land.bases[@group(left)])
+      if not (@is_known(left) and @is_known(line)) {
+        rows.push("open ground unknown")
+        caveat = ", not counting open ground whose climb is unknown"
+      } else if slope != 0.0 {
+        rows.push("open ground {signed(slope)}")
+        rises.push(slope)
+      }
+    }
+
+    beyond = path[at..].first_where(ground => not ground.is_line())
+    rise = @land.above_base(beyond else line) - @land.above_base(path[max(at - 1, 0)])
+    action = "{F64(at) / 4.0} {route.cells[at / 4]} {words_for(at == 0, beyond is none, rise)}"
+    rows.push("{action} {@number(line.inner)} {@height(line)} {signed(rise)}")
+    rises.push(rise)
+    previous = line
+  }
+
+  steps = route.cells.size - 1
+  (ascent, descent) =
+    (rises.filter(rise => rise > 0.0).sum(), rises.filter(rise => rise < 0.0).sum())
+  rows.insert(
+    0,
+    if rows.is_empty() { "It meets no contour." } else { "Step At Route Contour Height Climb" },
+  )
+  rows.insert(
+    0,
+    "Route {route.name}: {steps.with_noun("step", "steps")} from {route.cells[0]} to {route.cells[steps]}",
+  )
+  rows + ["Ascent {ascent.abs()} m, descent {descent.abs()} m{caveat}"]
+}
+
+fn both_ways(routes: [Route]) -> List<Route> {
+  routes + routes.map(route => Route { ..route, cells: route.cells.reversed() })
+}
+
+test "routes that bend and cross get the land's own crossings and climb, both ways" (seed: u32) {
+  var rng = random.new(seed)
+  var exercise = Exercise.new(edit rng)
+  if rng.chance(0.3) { exercise.mislabel(edit rng) }
+  routes = trails.make_routes(6, landscape.extent, edit rng)
+
+  interval = exercise.land.interval
+  sketch = Page.read(exercise.chart.text(interval))
+  typed = trails.overlays_for(routes, landscape.extent, edit rng)
+    .flat_map(sheet => overlay.read_routes(Page.read(sheet.text(interval)), sketch))
+  expect exercise.printed("Route", both_ways(typed))
+    == both_ways(routes).map(route => exercise.route_key(route))
 }

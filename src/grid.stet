@@ -14,6 +14,8 @@ pub data Step { down: Int, right: Int }
 
 pub fn Step.is_diagonal(self) -> Bool { @down != 0 and @right != 0 }
 
+pub fn Step.reversed(self) -> Step { Step { down: -@down, right: -@right } }
+
 pub fn Cell.after(self, step: Step) -> Cell {
   Cell { line: @line + step.down, column: @column + step.right }
 }

@@ -85,6 +85,11 @@ pub fn Landscape.height_of(self, line: Ground) -> Int {
   @bases[@groups[line.inner]] + @interval * max(@levels[line.outer], @levels[line.inner])
 }
 
+// In metres. A line is halfway between the flats on its two sides.
+pub fn Landscape.above_base(self, ground: Ground) -> F64 {
+  F64(@interval * (@levels[ground.outer] + @levels[ground.inner])) / 2.0
+}
+
 pub fn Landscape.is_hollow(self, line: Ground) -> Bool { @levels[line.inner] < @levels[line.outer] }
 
 // The character for a line that leaves its cell in these two directions of the compass.
@@ -104,6 +109,10 @@ pub data Number { cell: Cell, height: Int, line: Ground }
 // A sketch of the land, and what's in it. Both lists are in reading order.
 pub data Chart { rows: List<List<u8>>, outlines: List<Outline> = [], labels: List<Number> = [] }
 
+pub fn Chart.blank(size: Int) -> Chart {
+  Chart { rows: List.filled(size, List.filled(size, u8(' '))) }
+}
+
 pub fn Chart.type_over(edit self, cell: Cell, text: [u8]) {
   for right, char in text {
     @rows[cell.line - origin.line][cell.column - origin.column + right] = char
@@ -115,7 +124,7 @@ pub fn Chart.text(self, interval: Int) -> Text {
 }
 
 pub fn Landscape.chart(self, edit rng: random.Rng) -> Chart {
-  var chart = Chart { rows: List.filled(extent, List.filled(extent, u8(' '))) }
+  var chart = Chart.blank(extent)
   var inked = List<(Cell, Ground)>()
   for at in 0..extent * extent {
     cell = origin.after(Step { down: at / extent, right: at % extent })

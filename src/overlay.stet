@@ -21,6 +21,8 @@ const diagonal_steps = [
   Step { down: 1, right: 1 },
 ]
 
+const all_steps: List<Step> = straight_steps[..] + diagonal_steps
+
 // Returns the routes in alphabetical order.
 pub fn read_routes(overlay: Page, sketch: Page) -> List<Route> {
   check_match(overlay, sketch)
@@ -73,7 +75,7 @@ fn follow(overlay: Page, start: Cell, edit visited: Set<Cell>) -> List<Cell> {
   loop {
     here = cells[cells.size - 1]
     visited.add(here)
-    match ways_on(overlay, here, letter, visited) {
+    match ways_on(overlay, cells, letter, visited) {
       [] => return cells
       [way] => cells.extend(way)
       else => fail Mistake { cell: here, problem: :forked_route }
@@ -83,25 +85,78 @@ fn follow(overlay: Page, start: Cell, edit visited: Set<Cell>) -> List<Cell> {
 
 // Returns the cells of each way that the route could go on. It prefers a neighbour to passing under
 // other routes, and a straight step to a diagonal one.
-fn ways_on(overlay: Page, here: Cell, letter: Char, visited: Set<Cell>) -> List<List<Cell>> {
-  for may_pass_under in [false, true] {
-    for steps in [straight_steps, diagonal_steps] {
-      var ways = List<List<Cell>>()
-      for step in steps {
-        var hidden = List<Cell>(), next = here.after(step)
-        while may_pass_under
-            and is_route(overlay.at(next))
-            and overlay.at(next).lower_ascii() != letter {
-          hidden.push(next)
-          next = next.after(step)
-        }
-
-        if overlay.at(next) == letter and not visited.has(next) { ways.push(hidden + [next]) }
-      }
-
-      if not ways.is_empty() { return ways }
-    }
+fn ways_on(overlay: Page, trail: [Cell], letter: Char, visited: Set<Cell>) -> List<List<Cell>> {
+  here = trail[trail.size - 1]
+  for steps in [straight_steps, diagonal_steps] {
+    free = neighbours(overlay, here, steps, letter).filter(next => not visited.has(next))
+    if not free.is_empty() { return free.map(next => List.filled(1, next)) }
   }
 
-  []
+  var passes = List<Pass>()
+  for step in all_steps {
+    cells = reach(overlay, here, step, letter)
+    (hidden, exit) = (cells[..cells.size - 1], cells[cells.size - 1])
+    if overlay.at(exit) != letter or visited.has(exit) { continue }
+    doubts = Doubts {
+      joins_midway: not is_loose_end(overlay, exit),
+      shares_a_path: not hidden.all(cell => runs_across(overlay, cell, step)),
+      turns: trail.size == 1 or trail[trail.size - 2].after(step) != here,
+      is_diagonal: step.is_diagonal(),
+    }
+
+    passes.push(Pass { cells, doubts })
+  }
+
+  fewest = passes.map(pass => pass.doubts).min()
+  passes.filter(pass => pass.doubts == fewest).map(pass => pass.cells)
+}
+
+// A way under other routes, to a letter of this one.
+type Pass { cells: List<Cell>, doubts: Doubts }
+
+// The reasons to think that a pass wasn't meant, weightiest first.
+type Doubts { joins_midway: Bool, shares_a_path: Bool, turns: Bool, is_diagonal: Bool }
+
+Doubts is Ordered
+
+fn neighbours(overlay: Page, cell: Cell, steps: [Step], letter: Char) -> List<Cell> {
+  steps.map(step => cell.after(step)).filter(next => overlay.at(next) == letter)
+}
+
+// Returns the cells in one direction, up to and including the first that isn't another route's.
+fn reach(overlay: Page, from: Cell, step: Step, letter: Char) -> List<Cell> {
+  var cells = List<Cell>(), next = from
+  loop {
+    next = next.after(step)
+    cells.push(next)
+    if not is_route(overlay.at(next)) or overlay.at(next).lower_ascii() == letter { return cells }
+  }
+}
+
+// An end has two neighbours only if its route turns a corner at the very next letter.
+fn is_loose_end(overlay: Page, cell: Cell) -> Bool {
+  match neighbours(overlay, cell, all_steps, overlay.at(cell)) {
+    [] | [_] => true
+    [first, second] => straight_steps.any(step => first.after(step) == second)
+    else => false
+  }
+}
+
+// Whether the route on top of this cell goes straight through it, at an angle to `step`.
+fn runs_across(overlay: Page, cell: Cell, step: Step) -> Bool {
+  all_steps.any(way => way != step and way != step.reversed() and runs_through(overlay, cell, way))
+}
+
+fn runs_through(overlay: Page, cell: Cell, way: Step) -> Bool {
+  (letter, both_ways) = (overlay.at(cell).lower_ascii(), [way, way.reversed()])
+
+  // A letter off to the side means a bend, unless it's just round a corner in the next cell.
+  is_bend = all_steps.any(side => {
+    is_aside = not both_ways.has(side) and (way.is_diagonal() or not side.is_diagonal())
+    is_aside and overlay.at(cell.after(side)).lower_ascii() == letter
+  })
+
+  not is_bend and both_ways.all(step => {
+    reach(overlay, cell, step, letter).any(next => overlay.at(next).lower_ascii() == letter)
+  })
 }

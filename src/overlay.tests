@@ -1,4 +1,6 @@
+import random
 import ./drawings { page_of }
+import ./trails
 
 const pit = [`.---.`, `| v |`, `'---'`]
 
@@ -18,6 +20,40 @@ test "a route follows its letters round corners and along diagonals" {
 test "a route goes straight on under others" {
   expect routes_in([` BC`, `Abcaa`, ` b`]) == "A 3:1 3:2 3:3 3:4 3:5, B 2:2 3:2 4:2, C 2:3 3:3"
   expect routes_in([`A`, `Bbb`, `  a`]) == "A 2:1 3:2 4:3, B 3:1 3:2 3:3"
+}
+
+fn end_of(name: Char, rows: [Str]) -> Text {
+  routes = read_routes(page_of(rows), page_of([]))
+  route = routes.first_where(found => found.name == name) else return "no such route"
+  "{route.cells[route.cells.size - 1]}"
+}
+
+test "a route crosses another rather than running along under it" {
+  expect end_of('B', [`aaaaaa`, `     a`, ` A   a`, ` a b a`, ` ab ba`, ` b   a`, `baaaaabB`])
+    == "8:1"
+}
+
+test "a route comes out at a loose end, and not in its own middle" {
+  expect end_of('C', [`  d`, ` Cdc`, `Ddd c`, `ccccc`]) == "5:1"
+  expect end_of('A', [`    b`, `   Abaa`, `Bbbbb a`, ` aaaaaa`]) == "5:2"
+}
+
+test "a hairpin keeps its heading under another route, even on a diagonal" {
+  expect end_of('A', [`A`, ` a`, `Bbbbb`, ` a a`, ` a a`, ` aaa`]) == "5:2"
+}
+
+test "a route that starts between two ways under takes the straight one, or else is refused" {
+  expect end_of('A', [` A`, `Bbbbb`, ` a a`, ` a a`, ` aaa`]) == "4:4"
+  expect routes_in([`  A`, `Bbbbb`, `a   a`, ` a a`, `  a`]) == "forked_route at 2:3"
+}
+
+test "routes that bend and cross are read back as they were typed" (seed: u32) {
+  var rng = random.new(seed)
+  extent = rng.between(6, 20)
+  routes = trails.make_routes(6, extent, edit rng)
+  found = trails.overlays_for(routes, extent, edit rng)
+    .flat_map(sheet => read_routes(Page.read(sheet.text(10)), page_of([])))
+  expect found == routes
 }
 
 test "an overlay may be a copy of the sketch, if nothing has moved" {
