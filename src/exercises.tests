@@ -177,3 +177,14 @@ test "routes that bend and cross get the land's own crossings and climb, both wa
   expect exercise.printed("Route", both_ways(typed))
     == both_ways(routes).map(route => exercise.route_key(route))
 }
+
+test "a landscape with a gap in a line is refused, beside the gap" (seed: u32) {
+  var rng = random.new(seed)
+  var chart = Exercise.new(edit rng).chart
+  lines = Page.read(chart.text(10)).cells_where(char => char is '-' | '|' | '/' | '\\')
+  gap = rng.choice(lines) else return
+  chart.type_over(gap, " ")
+  expect Sketch.read(Page.read(chart.text(10))) fails mistake
+    and (mistake.cell.line - gap.line).abs() <= 1
+    and (mistake.cell.column - gap.column).abs() <= 3  // A label is named by its first digit.
+}

@@ -1,4 +1,6 @@
+import random
 import ./drawings { across_range, range, sketch_of, spots_of }
+import ./landscape { compass }
 
 fn metres(spots: [Spot]) -> (F64, F64) {
   climb = climb_over(spots, 10)
@@ -49,4 +51,27 @@ test "a line adjoins only the ground on its two sides" {
   inwards: List<Place> = [:open_ground, :on(0), :inside(0), :on(1), :inside(1)]
   (from, to) = (each(0..inwards.size), each(0..inwards.size))
   expect adjoin(inwards[from], inwards[to], terrain) == ((from - to).abs() <= 1)
+}
+
+// Small scribbles have the tightest turns, and lines that run through only part of a label.
+test "on any scribble that can be read, every step meets the lines that it crosses" (seed: u32) {
+  var rng = random.new(seed), found = 0
+  alphabet = `      -|/\+.'#17`
+  while found < 3 {
+    rows = List.filled_by(
+      3,
+      _ => List.filled_by(4, _ => alphabet[rng.below(alphabet.size)]).utf8_lossy(),
+    )
+    sketch = sketch_of(rows.map(row => row[..])) catch _ { continue }
+    found += 1
+    for at in 0..5 * 6 {
+      start = Cell { line: 1 + at / 6, column: at % 6 }
+      for step in compass {
+        spots = spots_along([start, start.after(step)], sketch, sketch.survey())
+        expect every next in 1..spots.size {
+          (spots[next].halves - spots[next - 1].halves).abs() <= 1
+        }
+      }
+    }
+  }
 }
