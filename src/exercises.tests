@@ -15,13 +15,17 @@ fn Exercise.new(edit rng: random.Rng) -> Exercise {
   Exercise { chart: land.chart(edit rng), land }
 }
 
-// Returns the lines of each of the key's sections that start with `title`, without their padding.
-fn Exercise.printed(self, title: Str, routes: [Route] = []) -> List<List<Text>> {
+// Returns the key's sections that start with `title`.
+fn Exercise.sections(self, title: Str, routes: [Route] = []) -> List<Text> {
   sketch = Sketch.read(Page.read(@chart.text(@land.interval)))
   text = key.write(sketch, sketch.survey(), routes)
-  text.split_text("\n\n")
-    .filter(section => section.starts_with(title))
-    .map(section => { section.lines().map(line => line.words().list().join(" ")) })
+  text.split_text("\n\n").filter(section => section.starts_with(title)).map(section => "{section}")
+}
+
+// Returns those sections' lines, without their padding.
+fn Exercise.printed(self, title: Str, routes: [Route] = []) -> List<List<Text>> {
+  @sections(title, routes)
+    .map(section => section.lines().map(line => line.words().list().join(" ")))
 }
 
 fn Exercise.number(self, flat: Int) -> Text {
@@ -187,4 +191,45 @@ test "a landscape with a gap in a line is refused, beside the gap" (seed: u32) {
   expect Sketch.read(Page.read(chart.text(10))) fails mistake
     and (mistake.cell.line - gap.line).abs() <= 1
     and (mistake.cell.column - gap.column).abs() <= 3  // A label is named by its first digit.
+}
+
+test "a completed sketch can be read again, and has the land's heights on its lines" (seed: u32) {
+  var rng = random.new(seed)
+  exercise = Exercise.new(edit rng)
+  if exercise.chart.outlines.is_empty() { return }
+
+  rows = exercise.sections(" 2\n")[0].lines().map(line => line.slice(4, line.size) else "")
+  again = Sketch.read(Page.read("interval: 1\n" + rows.join("\n").replace("?", "-")))
+  expect again.loops.size == exercise.chart.outlines.size
+  for at, outline in exercise.chart.outlines {
+    drawn = again.loops[at]
+    expect drawn.labels.all(label => "{label.height} m" == exercise.height(outline.line))
+    has_room = drawn.cells.any(cell => {
+      [0, 1, 2].all(right => again.page.at(Cell { ..cell, column: cell.column + right }) == '-')
+    })
+
+    if has_room and exercise.is_known(outline.line) { expect not drawn.labels.is_empty() }
+  }
+}
+
+test "a profile is at a line's height at each step that's on that line" (seed: u32) {
+  var rng = random.new(seed)
+  exercise = Exercise.new(edit rng)
+  for whole in trails.make_routes(3, landscape.extent, edit rng) {
+    // Up to here the profile is in one piece, and isn't scaled down.
+    path = exercise.underfoot(whole.cells.first_items(80))
+    end = path.find_where(line => line.is_line() and not exercise.is_known(line)) else path.size
+    cells = whole.cells[..end.ceil_div(4)]
+    if cells.is_empty() { continue }
+
+    profiles = exercise.sections("Profile", [Route { name: whole.name, cells }])
+    for step in 0..cells.size {
+      if not path[4 * step].is_line() { continue }
+      axis = "{exercise.land.height_of(path[4 * step])} |"
+      expect profiles.size == 1
+      expect profiles[0].lines().any(row => {
+        row.starts_with(axis) and row.get(axis.size + step) is some('/' | '\\' | '-' | '^' | 'v')
+      })
+    }
+  }
 }

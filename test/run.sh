@@ -46,5 +46,13 @@ expect_text err UTF-8
 expect_exit 2 "$PROGRAM" missing
 expect_text err 'no such file or folder'
 
+expect_exit 2 "$PROGRAM" sketch --backwards
+expect_text err backwards
+
+if [ -w /dev/full ]; then
+  expect_exit 3 sh -c '"$PROGRAM" sketch > /dev/full'
+  expect_text err 'the key is incomplete'
+fi
+
 expect_exit 0 "$PROGRAM" --help
 expect_text out usage
