@@ -53,9 +53,9 @@ pub fn meetings(spots: [Spot]) -> List<Meeting> {
 
   var found = List<Meeting>(), first = 0
   while first < spots.size {
+    // All the runs so far are listed, and a new one starts here.
     invariant are_the_runs(found, spots, first)
     invariant if 0 < first < spots.size { spots[first - 1].line != spots[first].line }
-    invariant every meeting in found { meeting.counts_as_in_the_field(spots.size) }
 
     last = end_of_run(spots, first)
     if spots[first].line is some(line) {

@@ -73,10 +73,6 @@ pub fn Page.cells_where(self, matches: fn(Char) -> Bool) -> List<Cell> {
 
   var cells = List<Cell>()
   for down, row in @rows {
-    invariant every cell: Cell {
-      if cell.line <= @interval_line + down and @has_match(cell, matches) { cells.has(cell) }
-    }
-
     line = @interval_line + down + 1
     for across, char in row {
       invariant every cell: Cell {

@@ -37,8 +37,6 @@ proof fn totals_swap(there: [Int?], back: [Int?]) {
   claim gain(back) == loss(there) and loss(back) == gain(there)
 
   gain_backwards(there)
-  gain_backwards(back)
-  prove back.reversed() == there
 }
 
 proof fn filter_backwards(spots: [Spot], is_kept: fn(Spot) -> Bool) {

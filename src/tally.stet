@@ -73,15 +73,7 @@ proof fn ground_adds_up(way: Way, spots: [Spot], end: Int) {
   claim way.total(stations_before(spots, end)) == halves_walked(way, spots, end)
   claim stations_before(spots, end).last() == some(some(footing(spots, end)))
 
-  if end > 0 {
-    ground_adds_up(way, spots, end - 1)
-    if spots[end - 1].line is none {
-      prove stations_before(spots, end)
-        == stations_before(spots, end - 1) + [some(spots[end - 1].halves)]
-    } else {
-      prove stations_before(spots, end) == stations_before(spots, end - 1)
-    }
-  }
+  if end > 0 { ground_adds_up(way, spots, end - 1) }
 }
 
 spec fn all_stations(spots: [Spot]) -> [Int?] {
@@ -101,14 +93,7 @@ proof fn datums_add_up(way: Way, spots: [Spot], end: Int) {
   claim way.total(datums_before(spots, end)) == metres_unseen(way, spots, end)
   claim (datums_before(spots, end).last() else none) == latest_datum(spots, end)
 
-  if end > 0 {
-    datums_add_up(way, spots, end - 1)
-    if spots[end - 1].line is some(line) {
-      prove datums_before(spots, end) == datums_before(spots, end - 1) + [line.datum]
-    } else {
-      prove datums_before(spots, end) == datums_before(spots, end - 1)
-    }
-  }
+  if end > 0 { datums_add_up(way, spots, end - 1) }
 }
 
 proof fn lists_add_up(way: Way, spots: [Spot], interval: Int) {

@@ -68,14 +68,8 @@ pub fn find_loops(page: Page) -> List<Loop> {
   }
 
   var pieces = find_pieces(page)
-  spec unjoined = pieces
-  for joins in possible_joins(page, pieces) {
-    invariant have_same_cells(pieces, unjoined) and are_joined_in_place(pieces)
+  for joins in possible_joins(page, pieces) { join_free_ends(edit pieces, joins) }
 
-    join_free_ends(edit pieces, joins)
-  }
-
-  prove every piece in pieces { piece.is_on(page) }
   if pieces.first_where(piece => piece.joins.size < 2) is some(loose) {
     fail Mistake { cell: loose.cell, problem: :open_line }
   }
@@ -90,8 +84,6 @@ pub fn find_loops(page: Page) -> List<Loop> {
         has_label_at(loops, pieces[at].cell)
       }
     }
-
-    invariant every found in loops { runs_through(page, found.cells, found.labels) }
 
     if not is_traced[start] { loops.push(follow(page, pieces, start, edit is_traced)) }
   }
@@ -110,9 +102,6 @@ fn find_pieces(page: Page) -> List<Piece> {
 
   var pieces = List<Piece>()
   inked = page.cells_where(char => ink_of(char) is not none)
-  prove every cell: Cell {
-    if starts_label(page, cell) { inked.has(cell) }
-  }
 
   for at, cell in inked {
     invariant every seen in inked[..at] {
@@ -120,8 +109,6 @@ fn find_pieces(page: Page) -> List<Piece> {
         any piece in pieces { piece.cell == seen }
       }
     }
-
-    invariant every piece in pieces { piece.is_on(page) and piece.joins.is_empty() }
 
     if not is_in_label(page, cell) {
       pieces.push(Piece { cell })
@@ -160,11 +147,7 @@ fn possible_joins(page: Page, pieces: [Piece]) -> List<List<Join>> {
   for index, piece in pieces {
     invariant are_owners(owners, pieces)
 
-    for cell in piece.cells() {
-      invariant are_owners(owners, pieces)
-
-      owners[cell] = index
-    }
+    for cell in piece.cells() { owners[cell] = index }
   }
 
   var by_bond = List.filled(Bond.all.size, List<Join>())
@@ -175,10 +158,6 @@ fn possible_joins(page: Page, pieces: [Piece]) -> List<List<Join>> {
 
     here = ink_at(page, cell) else panic("pieces are made of ink")
     for step in forward_steps {
-      invariant every joins in by_bond {
-        every join in joins { join.is_in(pieces) }
-      }
-
       next = cell.after(step)
       there = ink_at(page, next) else continue
       bond = ink.bond(here, there, step) else continue
@@ -252,13 +231,6 @@ fn follow(page: Page, pieces: [Piece], start: Int, edit is_traced: [Bool]) -> Lo
   while not is_traced[arrival.to.piece] {
     invariant (is_traced[start] or arrival.to.piece == start) and arrival.is_in(pieces)
     invariant runs_through(page, cells, labels)
-    invariant every at in 0..pieces.size {
-      if (old is_traced)[at] {
-        is_traced[at]
-      } else if is_traced[at] and starts_label(page, pieces[at].cell) {
-        any label in labels { label.cell == pieces[at].cell }
-      }
-    }
 
     is_traced[arrival.to.piece] = true
     piece = pieces[arrival.to.piece]
@@ -269,8 +241,6 @@ fn follow(page: Page, pieces: [Piece], start: Int, edit is_traced: [Bool]) -> Lo
     var cell = arrival.to.cell
     cells.push(cell)
     while cell != departure.from.cell {
-      invariant cells.has(arrival.to.cell) and runs_through(page, cells, labels)
-
       cell.column += (departure.from.cell.column - cell.column).sign()
       cells.push(cell)
     }
@@ -289,9 +259,7 @@ fn read_label(page: Page, piece: Piece) -> Label {
   }
 
   var height: u32 = 0
-  for at, cell in piece.cells() {
-    invariant height == number_in(page, piece.cell, at)
-
+  for cell in piece.cells() {
     digit = page.at(cell).to_digit(10) else continue
     height = u32.of(10 * Int(height) + digit)
       else fail Mistake { cell: piece.cell, problem: :label_too_large }

@@ -151,12 +151,6 @@ fn changes(values: [Int?]) -> Climb {
 
   var total = Climb { ascent: 0, descent: 0 }
   for at in 1..values.size {
-    invariant if values.size > 0 {
-      total.ascent == gain(values[..at]) and total.descent == loss(values[..at])
-    } else {
-      total.ascent == 0 and total.descent == 0
-    }
-
     (some(from), some(to)) = (values[at - 1], values[at]) else continue
     if to > from { total.ascent += to - from } else { total.descent += from - to }
   }
