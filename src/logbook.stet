@@ -38,6 +38,8 @@ spec fn has_blind_leg(meetings: [Meeting]) -> Bool {
 pub fn Logbook.of(spots: [Spot], interval: Interval) -> Logbook {
   require spots.size > 0
   proved require walk.is_unbroken(spots) and walk.has_one_datum_per_group(spots)
+  claim result.climb.ascent == walk.counted(:uphill, spots, interval)
+  claim result.climb.descent == walk.counted(:downhill, spots, interval)
   claim are_the_runs(result.meetings, spots, spots.size)
   claim every entry in result.entries {
     if entry.meeting is some(meeting) {

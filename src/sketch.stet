@@ -24,6 +24,8 @@ pub type Sketch {
 pub const hollow_mark: Char = 'v'
 
 pub fn Sketch.read(page: Page) -> Sketch {
+  claim if succeeds { result.page == page }
+
   strays = page.cells_where(char => char != ' ' and char != hollow_mark and ink_of(char) is none)
   if strays.first() is some(cell) { fail Mistake { cell, problem: :stray_character } }
 

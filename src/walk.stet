@@ -82,6 +82,16 @@ fn is_edge_of(line: Place, ground: Place, terrain: Terrain) -> Bool {
 }
 
 fn spot_at(place: Place, sketch: Sketch, survey: Survey) -> Spot {
+  // On a line, the height that the climb is counted from is the one that the key gives that line.
+  claim (result.line is not none) == (place is :on(_))
+  claim if result.line is some(line) {
+    place == :on(line.index) and match (line.datum, survey.heights[line.index]) {
+      (some(datum), some(height)) => 2 * datum + result.halves * sketch.page.interval == 2 * height
+      (none, none) => true
+      else => false
+    }
+  }
+
   match place {
     :open_ground => Spot { halves: 1, line: none }
     :inside(index) => Spot {
