@@ -9,6 +9,8 @@
   half an interval, and touching a line without crossing it counts nothing.
 - **Does a majority of labels win a conflict?** Taken as no. The fault may as well be a missing
   line or hollow mark, so the whole group stays unknown.
+- **Should a route with two fair readings be refused?** Taken as no, or a hairpin across another
+  route would be. The likelier one is taken (see below), and the key says where the route ends.
 
 ## Rules that must always hold
 1. Any two heights in the key differ by a whole number of intervals.

@@ -87,17 +87,48 @@ known, and is marked unknown otherwise. The example's key ends:
 
 ## What's proved and what's tested
 
-Proved, for every run that prints a key:
-- Each contour is one interval above or below the one around it, or level with it, by the rule for
-  rises and hollows.
-- Any two heights differ by a whole number of intervals.
-- A contour gets a height only from labels in its own group, and it agrees with all of them. If
-  nothing conflicts, every contour in a labelled group gets one.
-- A conflict is reported exactly when two labels contradict each other. Both are in the same
-  conflict, unless they're in different groups and one already conflicts within its own.
-- Reversing a route's cells, as `--reverse` does, exactly swaps its ascent and descent.
+The proofs are about the numbers that the key is printed from, in every run that prints one.
 
-Only tested: tracing the lines and routes, finding which loop holds each loop and mark, gathering
-each contour's labels, the list of crossings and the amount of the climb, and all the printing. One
-test makes up land with known heights, draws its contours, and expects the key to recover it.
-Indexes and overflow are checked at run time.
+**Labels.** Every number in the drawing becomes a label, with the value of its digits, and only of a
+loop that runs through it. Every label reaches the deduction: either its contour gets that height,
+or it's listed in a conflict. Which characters join into which loop is only tested.
+
+**Heights.**
+- Each contour is one interval above or below the one around it, or level with it, by the rule for
+  rises and hollows. An outermost one is half an interval above the open ground, or below it if
+  it's a hollow.
+- Any two heights differ by a whole number of intervals.
+- A contour gets a height only from labels in its own group, and it agrees with all of them.
+- A group whose labels agree gets all its heights, even if another group's labels don't. But if two
+  such groups aren't whole intervals apart, no contour gets a height.
+
+Finding which loop holds each loop and hollow mark is only tested.
+
+**Conflicts.** One is reported exactly when two labels contradict each other. Both are in the same
+conflict, unless they're in different groups and one already conflicts within its own. A label is
+listed only with one that it contradicts, and a group's own conflict has all of that group's labels
+and no others.
+
+**Routes.**
+- Each time that a route is found on a line, that gets one row of its table, in order.
+- A crossing counts one interval, starting or ending on a line half, and a touch nothing.
+- The ascent and descent are what the table's rises and falls add up to, open ground included.
+- A table has an unknown climb exactly if the route goes between two groups and lacks the heights
+  of one or both.
+- Ascent minus descent is how far the route's end is above its start, if every line that it meets
+  has a height.
+- Reversing a route's cells exactly swaps its ascent and descent.
+
+Reading a route from its overlay, finding what lies under each point of it, and that `--reverse`
+reverses its cells are only tested.
+
+**Checked at run time.** A route never gets from one side of a line to the other without meeting
+it, and the proofs about routes rest on that. Indexes and overflow are checked too. If a check
+failed, the command would stop with no key.
+
+**Only tested,** besides the above: refusals, exit codes and all the printing, including the
+completed sketch and the profile. The tests make up land of known heights, with upright, level and
+diagonal lines, and some wrong labels. They walk routes that bend and cross over it, both ways, and
+compare the printed tables with that land. Lines that run side by side with no gap, labels on a
+diagonal, conflicts between groups, and scaled or split profiles have their answers checked only in
+fixed examples.

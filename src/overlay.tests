@@ -38,6 +38,12 @@ test "a route comes out at a loose end, and not in its own middle" {
   expect end_of('A', [`    b`, `   Abaa`, `Bbbbb a`, ` aaaaaa`]) == "5:2"
 }
 
+test "a route doesn't pass under another's bend if it can cross a straight leg" {
+  expect end_of('F', [`ffff`, `f  f`, ` feeee`, ` feF`, ` e`, `E`]) == "5:2"
+  expect end_of('B', [`  aaaab`, `  a  a`, `  Baba`, `  a ba`, ` Ab ba`, `  b baa`, `   b`])
+    == "2:7"
+}
+
 test "a hairpin keeps its heading under another route, even on a diagonal" {
   expect end_of('A', [`A`, ` a`, `Bbbbb`, ` a a`, ` a a`, ` aaa`]) == "5:2"
 }
