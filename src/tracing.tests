@@ -32,6 +32,32 @@ test "lines may run side by side without a gap" {
   ]) == [18, 18, 12, 8, 8, 10, 10, 8]
 }
 
+test "lines that touch are refused, rather than run into one another" {
+  expect mistake_in([
+    `    .-1800-------.`,
+    `   /.----------.  \`,
+    `  /|  .-----.   |  |`,
+    ` | |  '-----'   |  |`,
+    ` |  '----------'   |`,
+    `  '---------------'`,
+  ]) == "forked_line at 2:5"
+  expect mistake_in([
+    ` .-1800-.`,
+    `(        )`,
+    ` '------'.-----.`,
+    `        (       )`,
+    `         '-----'`,
+  ]) == "forked_line at 4:9"
+  expect mistake_in([
+    `   1800----.`,
+    `  /.1820-. |`,
+    ` /|       ||`,
+    `| |       ||`,
+    `|  '-----' |`,
+    `'----------'`,
+  ]) == "forked_line at 2:4"
+}
+
 test "a label is part of its line, whichever way that runs" {
   loops = loops_in([
     `     .-100--.`,
