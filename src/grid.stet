@@ -20,6 +20,11 @@ pub fn Cell.after(self, step: Step) -> Cell {
   Cell { line: @line + step.down, column: @column + step.right }
 }
 
+// Whether two cells share an edge, and not just a corner.
+pub fn Cell.is_beside(self, other: Cell) -> Bool {
+  (@line - other.line).abs() + (@column - other.column).abs() == 1
+}
+
 // A position in quarters of a cell. Paths run from one cell's centre to the next, so two of them
 // can only meet at a centre or halfway between two. The quarters show the ground in between.
 pub data Point { y: Int, x: Int }

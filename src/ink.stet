@@ -94,8 +94,13 @@ pub fn bond(first: Ink, second: Ink, step: Step) -> Bond? {
     first is :stroke(_) and first == second and aim != :straight and not step.is_diagonal()
   if is_parallel or (first is :digit and second is :digit) { return none }
   found = try bond_of_aims(aim, second.aim(step), step.is_diagonal())
-  has_gap = step.down == 1 and (first is :high_corner or second is :low_corner)
-  if has_gap and found is :touching | :touching_diagonally { :apart } else { found }
+  is_weak = found is :touching | :touching_diagonally
+  if is_weak and has_gap(first, second, step) { :apart } else { found }
+}
+
+// Whether paper shows between two neighbours in reading order, as it does under a ' or over a .
+pub fn has_gap(first: Ink, second: Ink, step: Step) -> Bool {
+  step.down == 1 and (first is :high_corner or second is :low_corner)
 }
 
 table bond_of_aims(first: Aim, second: Aim, is_diagonal: Bool) -> Bond? {

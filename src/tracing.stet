@@ -22,9 +22,14 @@ type Piece { cell: Cell, width: Int = 1, joins: List<Join> = [] }
 
 // A join's ends name their cells too, since a label has several.
 type End { piece: Int, cell: Cell }
-type Join { from: End, to: End }
+type Join { from: End, to: End, bond: Bond, has_gap: Bool }
 
-fn Join.reversed(self) -> Join { Join { from: @to, to: @from } }
+fn Join.reversed(self) -> Join { Join { ..self, from: @to, to: @from } }
+
+// Whether two joins of one piece make a turn that's sharper than a right angle.
+fn Join.doubles_back(self, other: Join) -> Bool {
+  @from.cell == other.from.cell and @to.cell.is_beside(other.to.cell)
+}
 
 // From these four, every pair of neighbours is seen once.
 const forward_steps = [
@@ -68,13 +73,15 @@ pub fn find_loops(page: Page) -> List<Loop> {
   }
 
   var pieces = find_pieces(page)
-  for joins in possible_joins(page, pieces) { join_free_ends(edit pieces, joins) }
+  offers = possible_joins(page, pieces)
+  for joins in offers { join_free_ends(edit pieces, joins) }
 
   if pieces.first_where(piece => piece.joins.size < 2) is some(loose) {
     fail Mistake { cell: loose.cell, problem: :open_line }
   }
 
   refuse_crossings(pieces)
+  for joins in offers { refuse_rivals(pieces, joins) }
 
   var loops = List<Loop>(), is_traced = List.filled(pieces.size, false)
   for start in 0..pieces.size {
@@ -169,6 +176,8 @@ fn possible_joins(page: Page, pieces: [Piece]) -> List<List<Join>> {
       by_bond[Int(bond)].push(Join {
         from: End { piece, cell },
         to: End { piece: other, cell: next },
+        bond,
+        has_gap: ink.has_gap(here, there, step),
       })
     }
   }
@@ -208,6 +217,30 @@ fn refuse_crossings(pieces: [Piece]) {
       midpoints.add(midpoint)
     }
   }
+}
+
+// Where two lines touch, the firmest bond may lead from one into the other. What's left of them
+// then has to double back or jump a gap. So a line may do those only where it has no cleaner way to
+// go.
+fn refuse_rivals(pieces: [Piece], joins: [Join]) {
+  for join in joins {
+    ways = [join, join.reversed()]
+    if join.has_gap or not ways.all(way => pieces[way.from.piece].could_switch_to(way)) { continue }
+    if ways.first_where(way => pieces[way.from.piece].is_strained()) is some(way) {
+      fail Mistake { cell: way.from.cell, problem: :forked_line }
+    }
+  }
+}
+
+fn Piece.is_strained(self) -> Bool {
+  @joins[0].doubles_back(@joins[1]) or @joins.any(join => join.has_gap)
+}
+
+// Whether another join could replace one of the piece's two, without breaking a straight line or
+// making a sharp turn.
+fn Piece.could_switch_to(self, other: Join) -> Bool {
+  not @joins.has(other)
+    and [0, 1].any(at => @joins[at].bond != :in_line and not other.doubles_back(@joins[1 - at]))
 }
 
 fn follow(page: Page, pieces: [Piece], start: Int, edit is_traced: [Bool]) -> Loop {
