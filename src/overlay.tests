@@ -53,6 +53,11 @@ test "a route that starts between two ways under takes the straight one, or else
   expect routes_in([`  A`, `Bbbbb`, `a   a`, ` a a`, `  a`]) == "forked_route at 2:3"
 }
 
+test "a round trip that touches its start is refused, since it could be walked either way" {
+  expect routes_in([` aaa`, `A   a`, `a   a`, ` aaa`]) == "forked_route at 3:1"
+  expect routes_in([`  aaa`, `Aa   a`, ` a   a`, `  aaa`]) == "forked_route at 3:2"
+}
+
 test "routes that bend and cross are read back as they were typed" (seed: u32) {
   var rng = random.new(seed)
   extent = rng.between(6, 20)
