@@ -67,6 +67,20 @@ test "routes that bend and cross are read back as they were typed" (seed: u32) {
   expect found == routes
 }
 
+test "a route is refused if it touches itself, and is otherwise read as it was typed" (seed: u32) {
+  var rng = random.new(seed)
+  for _ in 0..10 {
+    extent = rng.between(4, 12)
+    route = trails.make_careless_route(extent, edit rng)
+    overlay = Page.read(trails.overlays_for([route], extent, edit rng)[0].text(10))
+    if trails.touches_itself(route.cells) {
+      expect read_routes(overlay, page_of([])) fails Mistake { problem: :forked_route, .. }
+    } else {
+      expect read_routes(overlay, page_of([])) == [route]
+    }
+  }
+}
+
 test "an overlay may be a copy of the sketch, if nothing has moved" {
   expect routes_in([`.-Aa.`, `| v |`, `'---'`]) == "A 2:3 2:4"
   expect routes_in([`.-Aa--.`, `| v |`, `'---'`]) == "different_drawing at 2:5"

@@ -6,11 +6,18 @@ import ./overlay { Route }
 
 // The routes stay in a square of this many cells.
 pub fn make_routes(count: Int, extent: Int, edit rng: random.Rng) -> List<Route> {
-  List.filled_by(count, at => Route { name: Char("ABCDEF"[at]), cells: wander(extent, edit rng) })
+  List.filled_by(count, at => {
+    Route { name: Char("ABCDEF"[at]), cells: wander(extent, edit rng, are_touching) }
+  })
 }
 
-// Takes up to 8 straight legs, cutting one short before it leaves the square or touches the route.
-fn wander(extent: Int, edit rng: random.Rng) -> List<Cell> {
+// This route may touch itself, but is never in the same cell twice.
+pub fn make_careless_route(extent: Int, edit rng: random.Rng) -> Route {
+  Route { name: 'A', cells: wander(extent, edit rng, (a, b) => a == b) }
+}
+
+// Takes up to 8 straight legs, cutting one short before it leaves the square or nears the route.
+fn wander(extent: Int, edit rng: random.Rng, is_too_near: fn(Cell, Cell) -> Bool) -> List<Cell> {
   start = origin.after(Step { down: rng.below(extent), right: rng.below(extent) })
   var cells: List<Cell> = [start], heading = rng.below(8)
   for _ in 0..8 {
@@ -20,7 +27,7 @@ fn wander(extent: Int, edit rng: random.Rng) -> List<Cell> {
       is_inside =
         0 <= next.line - origin.line < extent and 0 <= next.column - origin.column < extent
       earlier = cells[..max(cells.size - 2, 0)]
-      if not is_inside or earlier.any(cell => are_touching(cell, next)) { break }
+      if not is_inside or earlier.any(cell => is_too_near(cell, next)) { break }
       cells.push(next)
       heading = turned
     }
@@ -31,6 +38,11 @@ fn wander(extent: Int, edit rng: random.Rng) -> List<Cell> {
 
 fn are_touching(a: Cell, b: Cell) -> Bool {
   (a.line - b.line).abs() <= 1 and (a.column - b.column).abs() <= 1
+}
+
+// Two cells with just one between them may touch, as they do at a corner.
+pub fn touches_itself(route: [Cell]) -> Bool {
+  any at in 3..route.size { route[..at - 2].any(cell => are_touching(cell, route[at])) }
 }
 
 fn is_straight_at(route: [Cell], at: Int) -> Bool {
