@@ -7,21 +7,16 @@ import ./sketch { hollow_mark }
 // Each cell is next to the one before it.
 pub data Route { name: Char, cells: List<Cell> } where cells.size > 0
 
-const straight_steps = [
+const all_steps = [
+  Step { down: -1, right: -1 },
   Step { down: -1, right: 0 },
+  Step { down: -1, right: 1 },
   Step { down: 0, right: -1 },
   Step { down: 0, right: 1 },
-  Step { down: 1, right: 0 },
-]
-
-const diagonal_steps = [
-  Step { down: -1, right: -1 },
-  Step { down: -1, right: 1 },
   Step { down: 1, right: -1 },
+  Step { down: 1, right: 0 },
   Step { down: 1, right: 1 },
 ]
-
-const all_steps: List<Step> = straight_steps[..] + diagonal_steps
 
 // Returns the routes in alphabetical order.
 pub fn read_routes(overlay: Page, sketch: Page) -> List<Route> {
@@ -84,12 +79,14 @@ fn follow(overlay: Page, start: Cell, edit visited: Set<Cell>) -> List<Cell> {
 }
 
 // Returns the cells of each way that the route could go on. It prefers a neighbour to passing under
-// other routes, and a straight step to a diagonal one.
+// other routes.
 fn ways_on(overlay: Page, trail: [Cell], letter: Char, visited: Set<Cell>) -> List<List<Cell>> {
   here = trail[trail.size - 1]
-  for steps in [straight_steps, diagonal_steps] {
-    free = neighbours(overlay, here, steps, letter).filter(next => not visited.has(next))
-    if not free.is_empty() { return free.map(next => List.filled(1, next)) }
+  free = neighbours(overlay, here, letter).filter(next => not visited.has(next))
+  if not free.is_empty() {
+    // A diagonal neighbour isn't a way of its own if a straight one leads round the corner to it.
+    ways = free.filter(next => next.is_beside(here) or not free.any(other => other.is_beside(next)))
+    return ways.map(next => List.filled(1, next))
   }
 
   var passes = List<Pass>()
@@ -119,8 +116,8 @@ type Doubts { joins_midway: Bool, shares_a_path: Bool, turns: Bool, is_diagonal:
 
 Doubts is Ordered
 
-fn neighbours(overlay: Page, cell: Cell, steps: [Step], letter: Char) -> List<Cell> {
-  steps.map(step => cell.after(step)).filter(next => overlay.at(next) == letter)
+fn neighbours(overlay: Page, cell: Cell, letter: Char) -> List<Cell> {
+  all_steps.map(step => cell.after(step)).filter(next => overlay.at(next) == letter)
 }
 
 // Returns the cells in one direction, up to and including the first that isn't another route's.
@@ -135,9 +132,9 @@ fn reach(overlay: Page, from: Cell, step: Step, letter: Char) -> List<Cell> {
 
 // An end has two neighbours only if its route turns a corner at the very next letter.
 fn is_loose_end(overlay: Page, cell: Cell) -> Bool {
-  match neighbours(overlay, cell, all_steps, overlay.at(cell)) {
+  match neighbours(overlay, cell, overlay.at(cell)) {
     [] | [_] => true
-    [first, second] => straight_steps.any(step => first.after(step) == second)
+    [first, second] => first.is_beside(second)
     else => false
   }
 }
