@@ -72,6 +72,11 @@ test "a label is part of its line, whichever way that runs" {
   expect loops[1].labels[0].cell == Cell { line: 3, column: 9 }
 }
 
+test "a label may sit where its line turns without a corner" {
+  expect loops_in([`  ______`, ` 1800   \`, ` \______/`])[0].labels[0].height == 1800
+  expect loops_in([` ____`, `|    |`, `|    |`, `|1800|`])[0].labels[0].height == 1800
+}
+
 test "a label may have a Swiss thousands mark" {
   loops = loops_in([`.-1'250-.`, `'1250---'`])
   expect loops[0].labels.map(label => label.height) == [1250, 1250]
