@@ -77,6 +77,44 @@ test "a label may sit where its line turns without a corner" {
   expect loops_in([` ____`, `|    |`, `|    |`, `|1800|`])[0].labels[0].height == 1800
 }
 
+// A row of # has no direction, so a label that lies along one is a fork, and that style is left
+// out.
+const styles = [
+  `   +------+  .------.  /------\   ______    ______   --------    .----.`,
+  `   |      |  |      |  |      |  /      \  |      |  |      |   /      \`,
+  `   |      |  |      |  |      |  |      |  |      |  |      |  (        )`,
+  `   |      |  |      |  |      |  |      |  |      |  |      |   \      /`,
+  `   +------+  '------'  \------/  \______/  |______|  --------    '----'`,
+]
+
+// Copies one loop to a page of its own, and types 1800 from the given cell.
+fn with_label(drawing: Page, cells: [Cell], first: Cell) -> Page {
+  var page = page_of([])
+  for cell in cells { page.put(cell, drawing.at(cell)) }
+  for right, digit in "1800".char_list() {
+    page.put(Cell { ..first, column: first.column + right }, digit)
+  }
+
+  page
+}
+
+test "a label may be typed anywhere on a loop of strokes, in any style" {
+  drawing = page_of(styles)
+  for drawn in find_loops(drawing) {
+    for cell in drawn.cells {
+      for overhang in 0..4 {
+        first = Cell { ..cell, column: cell.column - overhang }
+        page = with_label(drawing, drawn.cells, first)
+        loops = find_loops(page)
+        expect loops.size == 1 and loops[0].labels == [Label { cell: first, height: 1800 }]
+        expect page
+          .cells_where(char => char != ' ' and not char.is_digit())
+          .all(inked => loops[0].cells.has(inked))
+      }
+    }
+  }
+}
+
 test "a label may have a Swiss thousands mark" {
   loops = loops_in([`.-1'250-.`, `'1250---'`])
   expect loops[0].labels.map(label => label.height) == [1250, 1250]
@@ -91,6 +129,7 @@ expect lengths([]) == []
 expect mistake_in([`+- -+`, `|   |`, `+---+`]) == "open_line at 2:2"
 expect mistake_in([`  1200`]) == "open_line at 2:3"
 expect mistake_in([`+-+-+`, `| | |`, `+-+-+`]) == "forked_line at 2:3"
+expect mistake_in([`  ####`, `1800  #`, ` #    #`, `  ####`]) == "forked_line at 2:4"
 expect mistake_in([`/-\/-\`, `\-/\-/`]) == "crossed_lines at 2:4"
 
 expect mistake_in([`+-4294967296-+`, `|            |`, `+------------+`])
