@@ -73,7 +73,8 @@ pub type Bond =
   | right_angle          // a | under the end of a row of -
   | touching             // /\
   | touching_diagonally
-  | apart  // a ' above its neighbour, or a . below it
+  | apart          // a ' above its neighbour, or a . below it
+  | against_label  // a _ over a digit, or a | beside one
 
 // How a character lies towards a neighbour.
 type Aim = straight | loose | sideways
@@ -93,7 +94,12 @@ pub fn bond(first: Ink, second: Ink, step: Step) -> Bond? {
   is_parallel =
     first is :stroke(_) and first == second and aim != :straight and not step.is_diagonal()
   if is_parallel or (first is :digit and second is :digit) { return none }
-  found = try bond_of_aims(aim, second.aim(step), step.is_diagonal())
+  found = bond_of_aims(aim, second.aim(step), step.is_diagonal()) else {
+    // A label may have replaced the very stroke that the line turned into.
+    hides_stroke = (first is :digit or second is :digit) and not step.is_diagonal()
+    return if hides_stroke { :against_label } else { none }
+  }
+
   is_weak = found is :touching | :touching_diagonally
   if is_weak and has_gap(first, second, step) { :apart } else { found }
 }

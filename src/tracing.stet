@@ -26,6 +26,9 @@ type Join { from: End, to: End, bond: Bond, has_gap: Bool }
 
 fn Join.reversed(self) -> Join { Join { ..self, from: @to, to: @from } }
 
+// Whether the two characters' ink doesn't really meet.
+fn Join.is_tenuous(self) -> Bool { @has_gap or @bond == :against_label }
+
 // Whether two joins of one piece make a turn that's sharper than a right angle.
 fn Join.doubles_back(self, other: Join) -> Bool {
   @from.cell == other.from.cell and @to.cell.is_beside(other.to.cell)
@@ -225,7 +228,10 @@ fn refuse_crossings(pieces: [Piece]) {
 fn refuse_rivals(pieces: [Piece], joins: [Join]) {
   for join in joins {
     ways = [join, join.reversed()]
-    if join.has_gap or not ways.all(way => pieces[way.from.piece].could_switch_to(way)) { continue }
+    if join.is_tenuous() or not ways.all(way => pieces[way.from.piece].could_switch_to(way)) {
+      continue
+    }
+
     if ways.first_where(way => pieces[way.from.piece].is_strained()) is some(way) {
       fail Mistake { cell: way.from.cell, problem: :forked_line }
     }
@@ -233,7 +239,7 @@ fn refuse_rivals(pieces: [Piece], joins: [Join]) {
 }
 
 fn Piece.is_strained(self) -> Bool {
-  @joins[0].doubles_back(@joins[1]) or @joins.any(join => join.has_gap)
+  @joins[0].doubles_back(@joins[1]) or @joins.any(join => join.is_tenuous())
 }
 
 // Whether another join could replace one of the piece's two, without breaking a straight line or
