@@ -92,6 +92,12 @@ fn spot_at(place: Place, sketch: Sketch, survey: Survey) -> Spot {
     }
   }
 
+  // So the route is between two groups only where the terrain has two.
+  claim if result.line is some(line) {
+    line.group == sketch.terrain.contours[line.index].group
+      and line.level == sketch.terrain.contours[line.index].level
+  }
+
   match place {
     :open_ground => Spot { halves: 1, line: none }
     :inside(index) => Spot {
