@@ -69,7 +69,25 @@ pub fn Sketch.survey(self) -> Survey {
     }
   }
 
+  // No height is guessed: a contour gets one only if its group has a label.
+  claim every at in 0..@loops.size {
+    if result.heights[at] is not none { @has_label_in(@terrain.contours[at].group) }
+  }
+
+  // Any two heights differ by a whole number of intervals, even on separate hills.
+  claim every first in result.heights {
+    every second in result.heights {
+      if first is some(a) and second is some(b) { (a - b) % @page.interval == 0 }
+    }
+  }
+
   heights.deduce(@terrain.contours, @clues(), @page.interval)
+}
+
+spec fn Sketch.has_label_in(self, group: Int) -> Bool {
+  any index in 0..@loops.size {
+    @terrain.contours[index].group == group and not @loops[index].labels.is_empty()
+  }
 }
 
 spec fn Sketch.clue(self, index: Int, label: Label) -> Clue {
