@@ -9,8 +9,22 @@
   half an interval, and touching a line without crossing it counts nothing.
 - **Does a majority of labels win a conflict?** Taken as no. The fault may as well be a missing
   line or hollow mark, so the whole group stays unknown.
-- **Should a route with two fair readings be refused?** Taken as no, or a hairpin across another
-  route would be. The likelier one is taken (see below), and the key says where the route ends.
+- **Should a route with two fair readings be refused?** Taken as no. The likelier one is taken (see
+  below) with no warning, and the key says where the route ends. Below, A is read as ending at the
+  left, though it may as well go straight down under B and end at the right. The alternative is to
+  refuse such an overlay, even when the likelier reading was meant. An end or a corner that's hidden
+  under another route can't be seen, so the route is read as stopping short or cutting the corner.
+
+      A
+       a
+      Bbbbb
+       a a
+       a a
+       aaa
+
+- **Should a label that touches another line be refused?** Taken as no, since a steep slope has no
+  other room for one. Digits have no direction, so such a label can, rarely, be joined to the wrong
+  line with no warning. The alternative is to require a space around every label.
 
 ## Rules that must always hold
 1. Any two heights in the key differ by a whole number of intervals.
@@ -31,8 +45,12 @@
 - Lines and routes run from one character's centre to the next. A route can therefore cross a
   diagonal line at a half step, and the key then gives the cell before the crossing.
 - A sketch has no horizontal scale. Distance is in steps of one character, diagonal or not.
-- Between neighbouring letters, a route takes a straight step in preference to a diagonal one. A lone
-  capital is a route of 0 steps.
+- A line may turn more sharply than a right angle, or join across a gap (under a `'`, over a `.`, or
+  side on to a label), only where it touches nothing that it could join more cleanly.
+- A line runs through a label only from where it arrives to where it leaves. Digits that stick out
+  beyond that are ground.
+- A route goes round a corner of its letters rather than cutting it. If it touches itself anywhere
+  else, even diagonally, it's refused. A lone capital is a route of 0 steps.
 - If a route could pass under others in several ways, it prefers one that comes out at a loose end,
   then one that crosses them where they run straight, then one that keeps its heading, and then one
   that isn't diagonal. A tie is refused.

@@ -30,8 +30,10 @@ read, and 3 if the key can't be written.
 
 - The `interval:` line gives the contour interval in whole metres. Anything above it is the title.
 - Draw closed loops with the strokes `- _ | / \ ( )` and the corners ``+ . , ' ` # *``. Lines may run
-  side by side, but may not fork or cross.
-- Type a height into its line, as `1800` or `1'800`.
+  side by side, but may not fork or cross. Where they touch at a bend, you may be asked to leave a
+  space between them.
+- Type a height into its line, as `1800` or `1'800`. Keep it clear of other heights, and of bends in
+  other lines.
 - The ground rises into a loop, unless there's a `v` directly inside it, which makes it a hollow.
   Each ring of a deep hollow needs its own `v`. As on a real map, a hollow's first ring repeats the
   height of the rise around it.
@@ -129,6 +131,7 @@ failed, the command would stop with no key.
 **Only tested,** besides the above: refusals, exit codes and all the printing, including the
 completed sketch and the profile. The tests make up land of known heights, with upright, level and
 diagonal lines, and some wrong labels. They walk routes that bend and cross over it, both ways, and
-compare the printed tables with that land. Lines that run side by side with no gap, labels on a
-diagonal, conflicts between groups, and scaled or split profiles have their answers checked only in
+compare the printed tables with that land. They also draw unlabelled rings that touch, which must be
+traced as drawn or refused, and type a label at every place on a loop. Labels that touch other
+lines, conflicts between groups, and scaled or split profiles have their answers checked only in
 fixed examples.
