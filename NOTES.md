@@ -1,30 +1,10 @@
 # Notes
 
 ## Open questions about the spec
-- **Do separate hills share a height?** Taken as no. A sketch has only closed lines, so the open
-  ground outside them all may slope unseen. A label settles only its own *group*: an outermost loop
-  and all that it encloses. To tie two hills together, draw a loop around both.
-- **How is climb counted?** Taken as in the field: one interval for each line crossed. That puts
-  the ground between two lines halfway between their heights, so starting or ending on a line counts
-  half an interval, and touching a line without crossing it counts nothing.
-- **Does a majority of labels win a conflict?** Taken as no. The fault may as well be a missing
-  line or hollow mark, so the whole group stays unknown.
-- **Should a route with two fair readings be refused?** Taken as no. The likelier one is taken (see
-  below) with no warning, and the key says where the route ends. Below, A is read as ending at the
-  left, though it may as well go straight down under B and end at the right. The alternative is to
-  refuse such an overlay, even when the likelier reading was meant. An end or a corner that's hidden
-  under another route can't be seen, so the route is read as stopping short or cutting the corner.
-
-      A
-       a
-      Bbbbb
-       a a
-       a a
-       aaa
-
-- **Should a label that touches another line be refused?** Taken as no, since a steep slope has no
-  other room for one. Digits have no direction, so such a label can, rarely, be joined to the wrong
-  line with no warning. The alternative is to require a space around every label.
+- **Is `--pace 20` missing from the second case of the ticket on marching times?** Taken as yes. Its
+  only option is `--reverse`, yet its key has a pace of 20 and times to match, while the ticket and
+  its other cases have a default of 15. As written, it gets a pace of 15 and a time of 0:29. With
+  `--pace 20` it gets exactly the key shown, with 0:39.
 
 ## Rules that must always hold
 1. Any two heights in the key differ by a whole number of intervals.
@@ -33,8 +13,24 @@
 4. Walking a route backwards exactly swaps its ascent and descent.
 5. Every line that a route crosses is in the key, in order, and the climb is what they add up to.
 6. A drawing that can't be read is refused with the place to mend, and gets no key.
+7. Walking a route backwards keeps its distance, and turns each slope between two lines into its
+   exact opposite.
+8. A route's time comes from the same ascent that the key prints. Steep descent never exceeds
+   descent, and times never fall down the table or exceed the total.
+9. A sketch with no scale gets exactly the key that it got before there were scales.
 
 ## Other rules
+The owner has settled the first five.
+- Separate hills don't share a height, since the open ground between them may slope unseen. A label
+  settles only its own *group*: an outermost loop and all that it encloses.
+- Climb is one interval for each line crossed. The ground between two lines is halfway between their
+  heights, so starting or ending on a line counts half an interval, and touching one counts nothing.
+- A majority of labels doesn't win a conflict. The whole group stays unknown.
+- A route with two fair readings gets the likelier one (see below), with no warning. If an end or a
+  corner is hidden under another route, it's read as stopping short or cutting the corner. README.md
+  has to tell the user of this limit.
+- A label may touch another line, and can then, rarely, be joined to the wrong one with no warning.
+  README.md has to tell the user of this limit too.
 - Labels needn't be multiples of the interval. But if separate groups aren't whole intervals apart,
   that's a conflict, and every height is unknown. A group whose own labels conflict is left out of
   that comparison.
@@ -44,7 +40,10 @@
 - The completed sketch writes a height, or `?`, only where a row of dashes has room for it.
 - Lines and routes run from one character's centre to the next. A route can therefore cross a
   diagonal line at a half step, and the key then gives the cell before the crossing.
-- A sketch has no horizontal scale. Distance is in steps of one character, diagonal or not.
+- Without a scale, distance is in steps of one character, diagonal or not.
+- An overlay that gives a scale is refused if its sketch has none.
+- A fall with no slope (in the first row) or an unknown one isn't steep. A slope that rounds to zero
+  is `0%`, even if it's slightly downhill.
 - A line may turn more sharply than a right angle, or join across a gap (under a `'`, over a `.`, or
   side on to a label), only where it touches nothing that it could join more cleanly.
 - A line runs through a label only from where it arrives to where it leaves. Digits that stick out
@@ -58,3 +57,6 @@
 - A profile is scaled down to about 80 columns and 24 rows, and `^` or `v` marks a ridge or gully
   narrower than a column. Open ground is drawn as an even slope, or splits the profile in two if its
   climb is unknown. A route that meets no contour has no profile.
+- With a scale, a profile's column is a whole number of steps across. A crossing that's exactly
+  between two columns is in the earlier one, as a half step is without a scale. The axis leaves out
+  a number that would run into the one before it.
