@@ -56,6 +56,10 @@ fn check_match(overlay: Page, sketch: Page) {
     fail Mistake { cell: header_of(overlay), problem: :different_header }
   }
 
+  if overlay.scale is not none and overlay.scale != sketch.scale {
+    fail Mistake { cell: header_of(overlay), problem: :different_scale }
+  }
+
   for cell in overlay.cells_where(char => char != ' ' and not is_route(char)) {
     typed = overlay.at(cell)
     if typed == sketch.at(cell) { continue }

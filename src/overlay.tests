@@ -97,3 +97,17 @@ expect routes_in([`aAa`]) == "forked_route at 2:2"
 expect routes_in([`Aaa`, ` a`]) == "forked_route at 2:2"
 expect routes_in([`Aa a`]) == "detached_route at 2:4"
 expect routes_in([`aaa`]) == "detached_route at 2:1"
+
+test "an overlay may leave the scale out, but any it gives must be the sketch's" {
+  scales = ["", ", scale: 50 by 100", ", scale: 100 by 50", ", scale: 50 by 101"]
+  (drawn, given) = (each(scales), each(scales))
+  (map, sheet) = (Page.read("interval: 10{drawn}"), Page.read("interval: 10{given}\nAa"))
+  if given == "" or given == drawn {
+    expect read_routes(sheet, map).size == 1
+  } else {
+    expect read_routes(sheet, map) fails Mistake {
+      cell: Cell { line: 1, column: 1 },
+      problem: :different_scale,
+    }
+  }
+}

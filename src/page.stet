@@ -1,7 +1,9 @@
-// The layout that sketches and overlays share: a title, the interval, and then a drawing.
+// The layout that sketches and overlays share: a title, the interval and any scale, and then a
+// drawing.
 import unicode
 import ./grid { Cell }
 import ./mistake { Mistake }
+import ./scale { Scale, StepLength }
 
 // The height between one contour and the next, in metres.
 pub type Interval = Int where 1 <= it <= 4_294_967_295
@@ -9,6 +11,7 @@ pub type Interval = Int where 1 <= it <= 4_294_967_295
 pub data Page {
   title: List<Text>,
   interval: Interval,
+  scale: Scale?,
   interval_line: Int,
   rows: List<List<Char>>,  // The drawing, which is all the lines below the interval's.
 }
@@ -20,8 +23,7 @@ pub fn Page.read(text: Str) -> Page {
   header = lines.find_where(line => line.trim().lower_ascii().starts_with(keyword))
     else fail Mistake { cell: Cell { line: 1, column: 1 }, problem: :no_interval }
   interval_line = header + 1
-  interval = read_interval(lines[header])
-    else fail Mistake { cell: Cell { line: interval_line, column: 1 }, problem: :bad_interval }
+  (interval, scale) = read_header(lines[header], Cell { line: interval_line, column: 1 })
 
   var title = List<Text>()
   for line in lines[..header] {
@@ -29,7 +31,7 @@ pub fn Page.read(text: Str) -> Page {
   }
 
   rows = lines[header + 1..].map(line => line.replace("\u{a0}", " ").char_list())
-  page = Page { title, interval, interval_line, rows }
+  page = Page { title, interval, scale, interval_line, rows }
   if page.cells_where(char => char == '\t').first() is some(cell) {
     fail Mistake { cell, problem: :tab }
   }
@@ -37,10 +39,28 @@ pub fn Page.read(text: Str) -> Page {
   page
 }
 
-fn read_interval(line: Str) -> Interval? {
+fn read_header(line: Str, cell: Cell) -> (Interval, Scale?) {
   lower = line.trim().lower_ascii()
-  Interval.of(try lower.trim_prefix(keyword).trim_suffix("m").trim().to_int())
+  values = lower.trim_prefix(keyword)
+
+  // Any other comma, as in 2,5, is a fault in the interval.
+  (first, rest) = if values.contains("scale") { values.cut(',') } else { (values, none) }
+  interval = read_interval(first) else fail Mistake { cell, problem: :bad_interval }
+  second = rest else return (interval, none)
+  scale = read_scale(second) else fail Mistake { cell, problem: :bad_scale }
+  (interval, scale)
 }
+
+fn read_interval(text: Str) -> Interval? { Interval.of(try read_metres(text)) }
+
+fn read_scale(text: Str) -> Scale? {
+  (across, down) = (try text.trim().strip_prefix("scale:")).cut_text("by")
+  Scale { across: try read_step(across), down: try read_step(try down) }
+}
+
+fn read_step(text: Str) -> StepLength? { StepLength.of(try read_metres(text)) }
+
+fn read_metres(text: Str) -> Int? { text.trim().trim_suffix("m").trim().to_int() }
 
 pub spec fn Page.typed(self, line: Int, column: Int) -> Char {
   (down, across) = (line - @interval_line - 1, column - 1)
