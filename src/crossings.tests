@@ -36,5 +36,5 @@ test "on any wander, the crossings add up to the climb, and reversing swaps it" 
   expect walk.climb_over(spots, 10) == Climb { ascent, descent }
   back = walk.spots_along(cells.reversed(), sketch, sketch.survey())
   expect walk.climb_over(back, 10) == Climb { ascent: descent, descent: ascent }
-  expect profile.draw(spots, met, 10).is_empty() == met.is_empty()
+  expect profile.draw(cells, spots, met, 10, none).is_empty() == met.is_empty()
 }

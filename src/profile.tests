@@ -1,9 +1,15 @@
-import ./drawings { across_range, sketch_of, spots_of }
+import ./drawings { page_of, range, sketch_of }
+import ./overlay
+import ./sketch { Sketch }
 
-fn picture(spots: [Spot]) -> Text { draw(spots, crossings.meetings(spots), 10).trim() }
+fn picture(land: Sketch, overlay_rows: [Str], scale: Scale? = none) -> Text {
+  routes = overlay.read_routes(page_of(overlay_rows), land.page)
+  spots = walk.spots_along(routes[0].cells, land, land.survey())
+  draw(routes[0].cells, spots, crossings.meetings(spots), 10, scale).trim()
+}
 
 test "a profile shows the crater, the open slope, and an unknown hill apart" {
-  expect picture(across_range("A" + "a".repeat(24)))
+  expect picture(sketch_of(range), ["", "", "", "A" + "a".repeat(24)])
     == [
       `Profile, metres against steps`,
       `160 |               ___`,
@@ -26,21 +32,62 @@ test "a profile shows the crater, the open slope, and an unknown hill apart" {
 
 test "following a line is level, at the line's height" {
   knoll = sketch_of([` .100.`, ` '---'`])
-  expect picture(spots_of(knoll, [" Aaa"])).lines()[1] == `100 |---`
-  expect picture(spots_of(knoll, ["Aaaaaaa"])).lines()[1] == `100 |_/---\_`
+  expect picture(knoll, [" Aaa"]).lines()[1] == `100 |---`
+  expect picture(knoll, ["Aaaaaaa"]).lines()[1] == `100 |_/---\_`
 }
 
 test "a long route is scaled down without losing a narrow ridge or gully" {
   route = "A" + "a".repeat(299)
-  ridge = picture(spots_of(sketch_of([`    ++`, `    ||`, `    ++`]), ["", route]))
-  gully = picture(spots_of(sketch_of([`    +-+`, `    |v|`, `    +-+`]), ["", route]))
+  ridge = picture(sketch_of([`    ++`, `    ||`, `    ++`]), ["", route])
+  gully = picture(sketch_of([`    +-+`, `    |v|`, `    +-+`]), ["", route])
   expect ridge.lines()[1] == "h |_^" + "_".repeat(73)
   expect gully.lines()[2] == "   h | v"
 }
 
 test "a huge rise is scaled down" {
   land = sketch_of([`.0.   .4294967290.`, `| |   |          |`, `'-'   '----------'`])
-  expect picture(spots_of(land, ["", " Aaaaaaaa"])).lines().size <= max_rows + 5
+  expect picture(land, ["", " Aaaaaaaa"]).lines().size <= max_rows + 5
 }
 
-expect picture(across_range("A")) == ""
+expect picture(sketch_of(range), ["", "", "", "A"]) == ""
+
+fn shape(profile: Str) -> Text {
+  profile.lines().filter(line => line.contains("|") or line.contains("+")).join("\n")
+}
+
+test "a route along one row has the same shape at any scale" (scale: Scale, steps: u8) {
+  route: List<Text> = ["", "", "", "A" + "a".repeat(steps)]
+  rows = route.map(row => row[..])
+  expect shape(picture(sketch_of(range), rows, scale)) == shape(picture(sketch_of(range), rows))
+}
+
+// Three knolls, one below another. A route down column 3 meets a line at steps 1, 3, 7, 8, 11
+// and 13.
+const knolls = "\n+100+\n|   |\n+---+\n\n\n\n+190+\n+---+\n\n\n+---+\n|   |\n+---+"
+
+fn southwards(steps: Int) -> Text { "  A" + "\n  a".repeat(steps) }
+
+test "a slope looks alike whichever way it faces, even on open ground" {
+  ratio = each(2, 3, 9, 50)
+  (gap, dashes) = (" ".repeat(ratio), "-".repeat(ratio))
+  (short, wide) = ("+{dashes[1..]}+", "+{dashes}{dashes[1..]}+")
+  (near, far) = (" ".repeat(3 * ratio - 1), " ".repeat(4 * ratio - 1))
+  edge = "{gap}{wide}{far}{short}{near}{wide}"
+  sides = edge.replace("-", " ").replace("+", "|")
+  labels = "{sides[..ratio - 2]}100{sides[ratio + 1..7 * ratio - 2]}190{sides[7 * ratio + 1..]}"
+  turned = sketch_of([edge, sides, labels, sides, edge])
+
+  scale = Scale { across: 10, down: 10 * ratio }
+  expect picture(sketch_of([knolls]), [southwards(14)], scale)
+    == picture(turned, ["", "A" + "a".repeat(14 * ratio)], scale)
+}
+
+test "lines that share a column still show their ridge" {
+  land = sketch_of(["\n+100+\n|   |\n+---+"])
+  expect picture(land, [southwards(4)], Scale { across: 10_000, down: 1 }).lines()[1..]
+    == ["100 |^", "     +", "     0"]
+}
+
+test "numbers on the axis never run together" {
+  expect axis(0, 31, 0, 50_000_000).lines()[1] == "  0         500000000 1000000000"
+}

@@ -19,7 +19,7 @@ pub fn write(route: Route, sketch: Sketch, survey: Survey) -> Text {
   "Route {route.name}: {steps.with_noun("step", "steps")} from {route.cells[0]} to {route.cells[steps]}\n"
     + crossing_table(route, book, survey)
     + totals(book)
-    + profile.draw(spots, book.meetings, interval)
+    + profile.draw(route.cells, spots, book.meetings, interval, sketch.page.scale)
 }
 
 fn crossing_table(route: Route, book: Logbook, survey: Survey) -> Text {
