@@ -18,7 +18,7 @@ fn Exercise.new(edit rng: random.Rng) -> Exercise {
 // Returns the key's sections that start with `title`.
 fn Exercise.sections(self, title: Str, routes: [Route] = []) -> List<Text> {
   sketch = Sketch.read(Page.read(@chart.text(@land.interval)))
-  text = key.write(sketch, sketch.survey(), routes)
+  text = key.write(sketch, sketch.survey(), routes, 15)
   text.split_text("\n\n").filter(section => section.starts_with(title)).map(section => "{section}")
 }
 

@@ -2,6 +2,7 @@
 import printf
 import unicode
 import ./completed
+import ./effort { Pace }
 import ./figures { height_text }
 import ./heights { Clue, Conflict, Survey }
 import ./overlay { Route }
@@ -9,20 +10,24 @@ import ./page { Page }
 import ./route_key
 import ./sketch { Sketch }
 
-pub fn write(sketch: Sketch, survey: Survey, routes: [Route]) -> Text {
+pub fn write(sketch: Sketch, survey: Survey, routes: [Route], pace: Pace) -> Text {
   proved require sketch.has_shape_of(survey)
 
-  var sections: List<Text> = [heading(sketch.page)]
+  var sections: List<Text> = [heading(sketch.page, pace)]
   for conflict in survey.conflicts { sections.push(conflict_table(conflict, sketch)) }
   if not sketch.loops.is_empty() { sections.push(completed.draw(sketch, survey, routes)) }
   sections.push(contour_table(sketch, survey))
-  for route in routes { sections.push(route_key.write(route, sketch, survey)) }
+  for route in routes { sections.push(route_key.write(route, sketch, survey, pace)) }
   sections.join("\n")
 }
 
-fn heading(page: Page) -> Text {
+fn heading(page: Page, pace: Pace) -> Text {
   title = page.title.map(line => "{printf.replace_control_chars(line)}\n").join("")
-  "{title}Contour interval: {page.interval} m\n"
+  opening = "{title}Contour interval: {page.interval} m\n"
+  scale = page.scale else return opening
+  opening
+    + "Scale: {scale.across} m across, {scale.down} m down, {scale.diagonal()} m diagonally\n"
+    + "Pace: {pace} min per effort km\n"
 }
 
 fn contour_table(sketch: Sketch, survey: Survey) -> Text {

@@ -48,7 +48,7 @@ test "the key for made-up land gives that land's heights and climb" (seed: u32) 
     }
 
     trail = "\n".repeat(2 * row + 1) + "A" + "a".repeat(4 * side - 1)
-    text = write(sketch, sketch.survey(), overlay.read_routes(page_of([trail]), sketch.page))
+    text = write(sketch, sketch.survey(), overlay.read_routes(page_of([trail]), sketch.page), 15)
     crossings = text.lines().filter(line => line.contains("crosses")).map(line => {
       words = line.words().list()
       "{words[0]} {words[3]} {words[5]}"

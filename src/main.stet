@@ -1,9 +1,10 @@
-// contours SKETCH [OVERLAY...] [--reverse]
+// contours SKETCH [OVERLAY...] [--reverse] [--pace N]
 //
 // Reads the files and prints the answer key. No other module uses a port.
 import cli
 import io
 import system
+import ./effort { Pace, default_pace }
 import ./key
 import ./mistake { Mistake }
 import ./overlay { Route }
@@ -15,6 +16,7 @@ data Options {
   sketch: cli.File,          // an interval, and contours drawn as closed loops
   overlays: List<cli.File>,  // routes across the sketch, drawn like Aaaaa
   reverse: Bool,             // walk every route from its end to its start
+  pace: Pace?,               // minutes per effort km, 15 by default; needs a scale
 }
 
 Options is cli.Cli { sketch as "SKETCH", overlays as "OVERLAY" }
@@ -31,6 +33,12 @@ fn load<T: Owned>(file: cli.File, interpret: fn(Page) -> T fails Mistake) -> T {
 
 fn run(options: Options) -> u8 {
   sketch = load(options.sketch, page => Sketch.read(page))
+  if options.pace is not none and sketch.page.scale is none {
+    place = "{options.sketch.path()}:{sketch.page.interval_line}:1"
+    example = "interval: 20 m, scale: 50 m by 100 m"
+    fail BadInput { message: "{place}: --pace needs a scale, as in `{example}`" }
+  }
+
   var routes = List<Route>()
   for file in options.overlays {
     routes.append(load(file, page => overlay.read_routes(page, sketch.page)))
@@ -41,7 +49,8 @@ fn run(options: Options) -> u8 {
   }
 
   survey = sketch.survey()
-  io.with_stdout(add => add(key.write(sketch, survey, routes))) catch e {
+  pace = options.pace else default_pace
+  io.with_stdout(add => add(key.write(sketch, survey, routes, pace))) catch e {
     return io.report(3, "contours: the key is incomplete: {e}")
   }
 

@@ -125,3 +125,43 @@ test "an overlay that doesn't match gets no key" with scenarios {
       == refusal("walk:1:1: an overlay must have the sketch's interval, on the same line")
   })
 }
+
+fn knoll(header: Str) -> Text { "Exercise\n{header}\n .-1800-.\n |      |\n '------'\n" }
+
+test "a bad or different scale is refused at its line" with scenarios {
+  with_tool(() => {
+    write_file("map", knoll("interval: 20 m, scale: 50 m by 0 m"))
+    expect run_command("map") == refusal(
+      "map:2:1: a scale must be like `scale: 50 m by 100 m`, in whole metres from 1 to 10000"
+    )
+
+    write_file("map", knoll("interval: 20 m, scale: 50 m by 100 m"))
+    write_file("walk", "Exercise\ninterval: 20 m, scale: 100 m by 50 m\n\nAaaa\n")
+    expect run_command("map walk") == refusal(
+      "walk:2:1: an overlay may leave the scale out, but any it gives must be the sketch's"
+    )
+  })
+}
+
+test "a pace needs a scale, even if it's the usual one" with scenarios {
+  pace = each(15, 20)
+  with_tool(() => {
+    write_file("map", knoll("interval: 20 m"))
+    expect run_command("map --pace {pace}")
+      == refusal("map:2:1: --pace needs a scale, as in `interval: 20 m, scale: 50 m by 100 m`")
+  })
+}
+
+test "a pace is a whole number from 1 to 120" with scenarios {
+  with_tool(() => {
+    write_file("map", knoll("interval: 20 m, scale: 50 m by 100 m"))
+    for pace in [1, 120] {
+      expect run_command("map --pace {pace}").stdout.contains("\nPace: {pace} min per effort km\n")
+    }
+
+    for pace in ["0", "121", "-15", "7.5", "fast", "99999999999999999999", ""] {
+      outcome = run_command("map --pace {pace}")
+      expect outcome.exit_code == 2 and outcome.stdout == "" and outcome.stderr.contains("--pace")
+    }
+  })
+}
