@@ -1,14 +1,16 @@
 // Sets exercises on made-up landscapes, and compares the printed key with the land itself.
 import random
+import ./effort { Pace }
 import ./grid { Cell }
 import ./key
 import ./landscape { Chart, Ground, Landscape }
 import ./overlay { Route }
 import ./page { Page }
+import ./scale { Scale }
 import ./sketch { Sketch }
 import ./trails
 
-type Exercise { land: Landscape, chart: Chart }
+type Exercise { land: Landscape, chart: Chart, scale: Scale? = none, pace: Pace = 15 }
 
 fn Exercise.new(edit rng: random.Rng) -> Exercise {
   land = Landscape.new(edit rng)
@@ -17,8 +19,8 @@ fn Exercise.new(edit rng: random.Rng) -> Exercise {
 
 // Returns the key's sections that start with `title`.
 fn Exercise.sections(self, title: Str, routes: [Route] = []) -> List<Text> {
-  sketch = Sketch.read(Page.read(@chart.text(@land.interval)))
-  text = key.write(sketch, sketch.survey(), routes, 15)
+  sketch = Sketch.read(Page { ..Page.read(@chart.text(@land.interval)), scale: @scale })
+  text = key.write(sketch, sketch.survey(), routes, @pace)
   text.split_text("\n\n").filter(section => section.starts_with(title)).map(section => "{section}")
 }
 
@@ -229,6 +231,124 @@ test "a profile is at a line's height at each step that's on that line" (seed: u
       expect profiles.size == 1
       expect profiles[0].lines().any(row => {
         row.starts_with(axis) and row.get(axis.size + step) is some('/' | '\\' | '-' | '^' | 'v')
+      })
+    }
+  }
+}
+
+// Returns how many metres along a route each quarter of a step is.
+fn metres_along(cells: [Cell], scale: Scale) -> List<F64> {
+  var metres: List<F64> = [0.0]
+  for at in 1..cells.size {
+    east = F64((cells[at].column - cells[at - 1].column) * scale.across)
+    south = F64((cells[at].line - cells[at - 1].line) * scale.down)
+    (start, length) = (metres[4 * at - 4], (east * east + south * south).sqrt().round())
+    for share in [0.25, 0.5, 0.75, 1.0] { metres.push(start + share * length) }
+  }
+
+  metres
+}
+
+// Returns the first and last positions of each run on a line.
+fn runs_in(path: [Ground]) -> List<(Int, Int)> {
+  var runs = List<(Int, Int)>()
+  for at, ground in path {
+    if not ground.is_line() { continue }
+    if path.get(at - 1) == ground { runs[runs.size - 1].1 = at } else { runs.push((at, at)) }
+  }
+
+  runs
+}
+
+// The instructor's running sums, in metres.
+type Sums { ascent: F64 = 0.0, steep: F64 = 0.0, plus: Text = "" }
+
+// It divides only once, so that a half is exact.
+fn Sums.effort_times(self, factor: Int, distance: F64) -> F64 {
+  ((3.0 * distance + 30.0 * @ascent + 20.0 * @steep) * F64(factor) / 3000.0).round()
+}
+
+fn Sums.time(self, pace: Int, distance: F64) -> Text {
+  minutes = @effort_times(pace, distance).to_int() else panic("a time is finite")
+  "{minutes / 60}:{minutes % 60 / 10}{minutes % 10}{@plus}"
+}
+
+// Adds to a route's plain key by hand, as the instructor used to.
+fn Exercise.timed_key(self, route: Route, scale: Scale) -> List<Text> {
+  (path, metres) = (@underfoot(route.cells), metres_along(route.cells, scale))
+  runs = runs_in(path)
+  var lines = @route_key(route), row = 2, sums = Sums {}
+  for at, (first, _) in runs {
+    is_open = lines[row].starts_with("open ground")
+    var slope = "-", percent = 0.0
+    if lines[row] == "open ground unknown" {
+      slope = "unknown"
+      sums.plus = "+"
+    } else if at > 0 {
+      left = runs[at - 1].1
+      above = @land.height_of(path[first]) - @land.height_of(path[left])
+      percent = F64(100 * above) / (metres[first] - metres[left])
+      whole = percent.round().to_int() else panic("two lines are some way apart")
+      slope = if whole > 0 { "+{whole}%" } else { "{whole}%" }
+    }
+
+    for _ in 0..(if is_open { 2 } else { 1 }) {
+      words = lines[row].words().list()
+      row += 1
+      climb = words[words.size - 2].to_float() else continue
+      if climb > 0.0 { sums.ascent += climb } else if percent < -20.0 { sums.steep += climb.abs() }
+    }
+
+    lines[row - 1].add(" {metres[first]} m {slope} {sums.time(@pace, metres[first])}")
+  }
+
+  if not runs.is_empty() { lines[1].add(" Distance Slope Time") }
+  length = metres[metres.size - 1]
+  (km, time) = ((sums.effort_times(10, length) / 10.0).to_fixed(1), sums.time(@pace, length))
+  lines + ["Distance {length} m, steep descent {sums.steep} m, effort {km} km, time {time}"]
+}
+
+// Short steps are likeliest, since they give slopes on both sides of 20%.
+fn make_scale(edit rng: random.Rng) -> Scale {
+  longest = [5, 5, 30, 10_000][rng.below(4)]
+  Scale { across: rng.between(1, longest), down: rng.between(1, longest) }
+}
+
+test "with a scale, routes get the land's own distances, slopes and times, both ways" (seed: u32) {
+  var rng = random.new(seed)
+  scale = make_scale(edit rng)
+  pace = rng.between(1, 120)
+  var exercise = Exercise { ..Exercise.new(edit rng), scale, pace }
+  if rng.chance(0.3) { exercise.mislabel(edit rng) }
+  routes = both_ways(trails.make_routes(6, landscape.extent, edit rng))
+  expect exercise.printed("Route", routes) == routes.map(route => exercise.timed_key(route, scale))
+}
+
+test "with a scale, a profile shows each line in the column for its distance" (seed: u32) {
+  var rng = random.new(seed)
+  scale = make_scale(edit rng)
+  exercise = Exercise { ..Exercise.new(edit rng), scale }
+  for whole in trails.make_routes(3, landscape.extent, edit rng) {
+    // Up to here the profile is in one piece.
+    path = exercise.underfoot(whole.cells)
+    end = path.find_where(line => line.is_line() and not exercise.is_known(line)) else path.size
+    cells = whole.cells[..end.ceil_div(4)]
+    if cells.is_empty() { continue }
+
+    nearest = metres_along(cells, scale).map(metres => {
+      (metres / F64(scale.across) - 0.5).ceil().to_int() else panic("a distance is finite")
+    })
+
+    steps_per_column = nearest[nearest.size - 1] / 80 + 1
+    profiles = exercise.sections("Profile", [Route { name: whole.name, cells }])
+    for (first, _) in runs_in(path[..nearest.size]) {
+      axis = "{exercise.land.height_of(path[first])} |"
+      column = axis.size + nearest[first] / steps_per_column
+      expect profiles.size == 1
+      rows = profiles[0].lines().filter(row => row.contains("|"))
+      expect rows.all(row => row.size <= axis.size + 80)
+      expect rows.any(row => {
+        row.starts_with(axis) and row.get(column) is some('/' | '\\' | '-' | '^' | 'v')
       })
     }
   }

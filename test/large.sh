@@ -27,3 +27,17 @@ awk 'BEGIN {
 grep -Eq '^ +500 +501:500 +499 +rise +2502 m +deduced$' key
 test "$(grep -c crosses key)" = 999
 grep -qx 'Ascent 2497.5 m, descent 2500 m' key
+
+# The same with a scale, and then a route down it that's 10 million steps across in length.
+(echo 'interval: 5, scale: 1 by 10000'; tail -n +2 sketch) > scaled
+"$PROGRAM" scaled overlay --pace 120 > key
+grep -qx 'Distance 1001 m, steep descent 2495 m, effort 42.6 km, time 85:13' key
+
+awk 'BEGIN {
+  print "interval: 5"
+  for (y = 0; y <= 1001; y++) printf "%501s\n", y == 0 ? "A" : "a"
+}' > overlay
+
+"$PROGRAM" scaled overlay --pace 120 > key
+grep -qx 'Distance 10010000 m, steep descent 0 m, effort 10035.0 km, time 20069:57' key
+test "$(sed -n '/^Profile/,$p' key | awk 'length > 86' | wc -l)" -eq 0
