@@ -1,4 +1,5 @@
 // The Swiss rule of effort kilometres.
+import ./rounding { is_rounded, rounded }
 
 // In minutes per effort kilometre.
 pub type Pace = Int where 1 <= it <= 120
@@ -22,10 +23,29 @@ fn Effort.parts(self) -> i128 {
     + i128(@steep_descent) * (parts_per_km / (2 * 150))
 }
 
+// `whole` is this many times the effort in kilometres, rounded once.
+spec fn Effort.rounds_to(self, whole: Int, times: Int) -> Bool {
+  quarters = @distance * 100 * 150 + 2 * @ascent * 1000 * 150 + 2 * @steep_descent * 1000 * 100
+  is_rounded(whole, quarters * times, 4 * 1000 * 100 * 150)
+}
+
 pub fn Effort.tenths_of_km(self) -> i128 {
-  (@parts() * 10).div_round(parts_per_km, :half_up) else never
+  claim @rounds_to(result, 10)
+
+  rounded(@parts() * 10, parts_per_km)
 }
 
 pub fn Effort.minutes(self, pace: Pace) -> i128 {
-  (@parts() * pace).div_round(parts_per_km, :half_up) else never
+  claim @rounds_to(result, pace)
+
+  rounded(@parts() * pace, parts_per_km)
+}
+
+pub spec fn Effort.is_within(self, whole: Effort) -> Bool {
+  @distance <= whole.distance and @ascent <= whole.ascent and @steep_descent <= whole.steep_descent
+}
+
+pub proof fn less_effort_never_takes_longer(less: Effort, more: Effort, pace: Pace) {
+  require less.is_within(more)
+  claim less.minutes(pace) <= more.minutes(pace)
 }

@@ -19,12 +19,13 @@ pub type Logbook {
 }
   // Every meeting has one row, in order.
   claim @entries.filter_map(entry => entry.meeting) == @meetings
+  claim every at in 1..@meetings.size { @meetings[at - 1].first < @meetings[at].first }
 
   // The totals are what the rows add up to.
   claim @climb.ascent == column_total(:uphill, @entries)
   claim @climb.descent == column_total(:downhill, @entries)
 
-spec fn column_total(way: Way, entries: [Entry]) -> Int {
+pub spec fn column_total(way: Way, entries: [Entry]) -> Int {
   entries.sum(entry => way.share(entry.rise else 0))
 }
 

@@ -32,9 +32,9 @@ spec fn metres_between(way: Way, meetings: [Meeting]) -> Int {
 
 proof fn runs_are_in(runs: [Meeting], spots: [Spot], end: Int) {
   require are_the_runs(runs, spots, end)
-  claim every run in runs {
-    0 <= run.first < spots.size and spots[run.first].line == run.line
-  }
+  claim every run in runs { 0 <= run.first < end and spots[run.first].line == run.line }
+
+  claim every at in 1..runs.size { runs[at - 1].first < runs[at].first }
 
   if runs.last() is some(latest) { runs_are_in(runs[..runs.size - 1], spots, latest.first) }
 }

@@ -1,13 +1,39 @@
 // How steep a route is between one line and the next.
 import ./crossings { Meeting, unseen_rise }
 import ./page { Interval }
+import ./rounding { is_rounded, rounded }
 
 // The rise is in metres, and the run in quarter metres.
 pub data Slope { rise: Int, run: Int } where run > 0
 
+pub spec fn is_slope_to(
+  found: Slope?,
+  at: Int,
+  meetings: [Meeting],
+  distances: [Int],
+  interval: Int,
+) -> Bool {
+  if not (0 < at < meetings.size) { return at == 0 and found is none }
+  (from, to) = (meetings[at - 1].line, meetings[at].line)
+  (left, reached) = (meetings[at - 1].last, meetings[at].first)
+  slope = found else return from.group != to.group and (from.datum is none or to.datum is none)
+  0 <= left < distances.size
+    and 0 <= reached < distances.size
+    and slope.run == distances[reached] - distances[left]
+    and if from.group == to.group {
+      slope.rise == (to.level - from.level) * interval
+    } else {
+      from.datum is some(low)
+        and to.datum is some(high)
+        and slope.rise == (high + to.level * interval) - (low + from.level * interval)
+    }
+}
+
 // Returns the slope from leaving the line before to reaching meeting `at`. It's none for the first
 // meeting, and across open ground of unknown climb.
 pub fn slope_to(at: Int, meetings: [Meeting], distances: [Int], interval: Interval) -> Slope? {
+  claim is_slope_to(result, at, meetings, distances, interval)
+
   if at == 0 { return none }
   (left, reached) = (meetings[at - 1], meetings[at])
   unseen = try unseen_rise(left.line, reached.line)
@@ -20,8 +46,17 @@ pub fn slope_to(at: Int, meetings: [Meeting], distances: [Int], interval: Interv
 // The exact percentage, times the run.
 fn Slope.percent_by_run(self) -> i128 { 100 * 4 * i128(@rise) }
 
-pub fn Slope.percent(self) -> i128 { @percent_by_run().div_round(@run, :half_up) else never }
+pub fn Slope.percent(self) -> i128 {
+  claim is_rounded(result, 400 * @rise, @run)
+
+  rounded(@percent_by_run(), @run)
+}
 
 const steep_percent = 20
 
-pub fn Slope.is_steep_fall(self) -> Bool { @percent_by_run() < -steep_percent * i128(@run) }
+pub fn Slope.is_steep_fall(self) -> Bool {
+  // It falls by more than one in five.
+  claim result == (5 * 4 * -@rise > @run)
+
+  @percent_by_run() < -steep_percent * i128(@run)
+}
