@@ -53,10 +53,6 @@ pub proof fn reversing_keeps_distances(there: [Cell], back: [Cell], scale: Scale
   claim home.size == out.size and home[last] == out[last]
   claim every at in 0..out.size { home[at] == out[last] - out[last - at] }
 
-  prove every at in 0..last {
-    home[at + 1] - home[at] == out[last - at] - out[last - at - 1]
-  }
-
   gaps_add_up(out, home, last)
 }
 
@@ -113,18 +109,9 @@ proof fn first_runs_reverse(
     gap_is_ground(homeward, back, back.size, count - 1)
     (out, last) = (outward[outward.size - count], there.size - 1)
     prove back[last - out.last].line == out.line
-    prove count <= homeward.size
     home = homeward[count - 1]
     prove there[last - home.first].line == home.line
-    prove home.first == last - out.last
-    a_run_reverses(out, there, home, back)
   }
-}
-
-proof fn a_run_reverses(out: Meeting, there: [Spot], home: Meeting, back: [Spot]) {
-  require back == there.reversed(), out.is_run_in(there), home.is_run_in(back)
-  require home.first == there.size - 1 - out.last
-  claim mirrors(home, out, there.size - 1)
 }
 
 // There's no line between run `at` and the one before it, or after the last.
