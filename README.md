@@ -1,17 +1,19 @@
 # Contour Sketch Height Reader
 
 Prints the answer key for a map-reading exercise. It traces the contours of a typed sketch, deduces
-their missing heights, and gives each route's crossings, climb and side profile.
+their missing heights, and gives each route's crossings, climb and side profile. If the sketch has a
+scale, it also gives the route's distance, slopes and marching time.
 
     stet build
     tmp/main examples/gemshorn.txt examples/gemshorn-routes.txt
     tmp/main examples/gemshorn.txt examples/gemshorn-routes.txt --reverse
 
-Name a sketch, and then any number of overlays. `--reverse` walks every route backwards. Positions
-in the key and in messages are `line:column`, as in your editor.
+Name a sketch, and then any number of overlays. `--reverse` walks every route backwards, and
+`--pace N` sets the marching pace. Positions in the key and in messages are `line:column`, as in
+your editor.
 
 It exits with 0, or with 1 if labels conflict (the key is still printed), 2 if an input can't be
-read, and 3 if the key can't be written.
+read or an option is wrong, and 3 if the key can't be written.
 
 ## The sketch
 
@@ -33,7 +35,8 @@ read, and 3 if the key can't be written.
   side by side, but may not fork or cross. Where they touch at a bend, you may be asked to leave a
   space between them.
 - Type a height into its line, as `1800` or `1'800`. Keep it clear of other heights, and of bends in
-  other lines.
+  other lines. One that touches another line is allowed, but can, rarely, be joined to the wrong
+  line with no warning.
 - The ground rises into a loop, unless there's a `v` directly inside it, which makes it a hollow.
   Each ring of a deep hollow needs its own `v`. As on a real map, a hollow's first ring repeats the
   height of the rise around it.
@@ -63,6 +66,18 @@ on separate overlays. Do the same if a route starts or bends just before it goes
 could come out at two of its loose ends. A route can't touch itself, so end a round trip a space
 short of its start.
 
+A route with two fair readings gets the likelier one, with no warning, so check where the key says
+it ends. Below, A is read as ending at the left, though it may as well go straight down under B and
+end at the right. An end or a corner that's hidden under another route can't be seen, so the route
+is read as stopping short or cutting the corner.
+
+    A
+     a
+    Bbbbb
+     a a
+     a a
+     aaa
+
 ## The key
 
 It has any conflicts, the sketch with its heights filled in, a table of the contours, and then each
@@ -86,6 +101,37 @@ known, and is marked unknown otherwise. The example's key ends:
     1800 |__/                         \____/       \/
           +---------+---------+---------+---------+---------+
           0         10        20        30        40        50
+
+## Distance, slopes and time
+
+To get these, give the sketch a scale on its interval's line:
+
+    interval: 20 m, scale: 50 m by 100 m
+
+That's a step across, and then a step up or down, in whole metres from 1 to 10000. A diagonal step
+is their hypotenuse, rounded to a metre. An overlay may leave the scale out, but any it gives must
+be the sketch's. With that scale, the example's table ends:
+
+    Step  At    Route         Contour  Height  Climb  Distance  Slope  Time
+      41  7:42  crosses down        1  1800 m  -20 m    2050 m   -13%  0:49
+                open ground                    +80 m
+      44  6:45  crosses up          3  1880 m  +20 m    2262 m   +38%  1:07
+      46  6:47  crosses up          6  1900 m  +20 m    2362 m   +20%  1:11
+    Ascent 240 m, descent 120 m
+    Distance 2562 m, steep descent 0 m, effort 5.0 km, time 1:14
+
+- *Distance* is from the start to where the route reaches the line.
+- *Slope* is the line's height above the last one met, over the distance from leaving that one to
+  reaching this one. It's `unknown` across open ground of unknown climb.
+- *Effort* is a kilometre for each 1000 m of distance, each 100 m of ascent and each 150 m of steep
+  descent. A row's fall is steep if its slope is downhill by more than 20% before rounding. Open
+  ground takes the next row's slope.
+- *Time* is the effort so far, including the row's own climb, times the pace. `--pace N` gives whole
+  minutes per effort kilometre, from 1 to 120. It's 15 by default, and is refused without a scale.
+  After open ground of unknown climb a time is only a minimum, and ends in `+`.
+
+Each figure is rounded once, with halves away from zero. The profile is then drawn against metres
+walked. A column is one step across, or as many as it takes to fit in 80 columns.
 
 ## What's proved and what's tested
 
@@ -124,14 +170,26 @@ and no others.
 Reading a route from its overlay, finding what lies under each point of it, and that `--reverse`
 reverses its cells are only tested.
 
+**Distance, slopes and time.**
+- Each step adds its length on the ground, to the nearest metre, and a half step half of that.
+- Each row's distance, slope, steep descent and time follow the rules above, and so do the totals,
+  rounding included. A time is a minimum exactly if it comes after open ground of unknown climb.
+- A route's time comes from the same ascent as its key has. Steep descent never exceeds descent, and
+  times never fall down the table or exceed the total.
+- Reversing a route's cells keeps its distance, and turns each slope between two lines into its
+  exact opposite. An unknown one stays unknown.
+
+Reading the scale and the pace, passing them to these sums, and that a sketch with no scale gets
+none of this are only tested.
+
 **Checked at run time.** A route never gets from one side of a line to the other without meeting
-it, and the proofs about routes rest on that. Indexes and overflow are checked too. If a check
-failed, the command would stop with no key.
+it, and the proofs about routes rest on that. Indexes, overflow and that a slope's distance is above
+zero are checked too. If a check failed, the command would stop with no key.
 
 **Only tested,** besides the above: refusals, exit codes and all the printing, including the
 completed sketch and the profile. The tests make up land of known heights, with upright, level and
 diagonal lines, and some wrong labels. They walk routes that bend and cross over it, both ways, and
-compare the printed tables with that land. They also draw unlabelled rings that touch, which must be
-traced as drawn or refused, and type a label at every place on a loop. Labels that touch other
-lines, conflicts between groups, and scaled or split profiles have their answers checked only in
-fixed examples.
+compare the printed tables with that land, with and without a scale. They also draw unlabelled rings
+that touch, which must be traced as drawn or refused, and type a label at every place on a loop.
+Labels that touch other lines, conflicts between groups, and profiles that are split or scaled down
+in height have their answers checked only in fixed examples.
