@@ -1,15 +1,17 @@
 # Notes
 
 ## Open questions about the spec
-- **Is `--pace 20` missing from the second case of the ticket on marching times?** Taken as yes. Its
-  only option is `--reverse`, yet its key has a pace of 20 and times to match, while the ticket and
-  its other cases have a default of 15. As written, it gets a pace of 15 and a time of 0:29. With
-  `--pace 20` it gets exactly the key shown, with 0:39.
+- **What if a `--height` contradicts a label, or another `--height`?** The ticket says that the
+  contour has that height, but that would break rule 1 or 3, so the rules are kept. It's a conflict,
+  just as if the height were typed in as a label: the key lists them together, the heights stay
+  unknown, and the exit code is 1. So `--height` can't replace a label or settle a conflict, and
+  `--height 3=1890` conflicts with a label of 1800 on another hill if the interval is 20 m.
 
 ## Rules that must always hold
 1. Any two heights in the key differ by a whole number of intervals.
-2. A height is never guessed. It's given when the labels determine it, and is unknown otherwise.
-3. Labels that contradict each other are shown together, and none of them is overruled.
+2. A height is never guessed. It's known when the labels and given heights determine it, and is
+   unknown otherwise.
+3. Labels and given heights that contradict each other are shown together, and none is overruled.
 4. Walking a route backwards exactly swaps its ascent and descent.
 5. Every line that a route crosses is in the key, in order, and the climb is what they add up to.
 6. A drawing that can't be read is refused with the place to mend, and gets no key.
@@ -17,10 +19,14 @@
    exact opposite.
 8. A route's time comes from the same ascent that the key prints. Steep descent never exceeds
    descent, and times never fall down the table or exceed the total.
-9. A sketch with no scale gets exactly the key that it got before there were scales.
+9. Without `--height`, a sketch with no scale gets exactly the key that it got before there were
+   scales.
+10. Without `--height`, every key is exactly what it was before there was that option.
+11. `--height` never changes which lines a route meets, their distances, or the climb counted for
+    crossing each one.
 
 ## Other rules
-The owner has settled the first five.
+The owner has settled the first five, and those about scales.
 - Separate hills don't share a height, since the open ground between them may slope unseen. A label
   settles only its own *group*: an outermost loop and all that it encloses.
 - Climb is one interval for each line crossed. The ground between two lines is halfway between their
@@ -37,6 +43,12 @@ The owner has settled the first five.
 - A route's climb within a group is counted from the lines, even if their heights are unknown.
 - Labels and the interval are whole numbers up to 4294967295. A dash before a label is part of the
   line, so a label can't be negative. A deduced height can, and the sketch shows it as `[-20]`.
+- Both numbers in `--height N=H` are plain digits, with no sign, space, `'` or unit. Leading zeros
+  are allowed. A contour that's named twice is refused even if both heights are the same.
+- A contour with both a label and a given height has the Source `given`. If a conflict leaves a
+  given contour unknown, its Source is `given in conflict`, and the completed sketch doesn't show
+  the given height.
+- A conflict lists a given height after its contour's labels, with `--height` in place of a position.
 - The completed sketch writes a height, or `?`, only where a row of dashes has room for it.
 - Lines and routes run from one character's centre to the next. A route can therefore cross a
   diagonal line at a half step, and the key then gives the cell before the crossing.

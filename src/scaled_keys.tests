@@ -127,7 +127,6 @@ test "--pace sets the times, here of a route that starts on a line and follows a
         """,
     }
 
-    // The ticket shows that key without the --pace, which NOTES.md asks about.
     usual = run_command("map walk --reverse").stdout
     expect usual.contains("Pace: 15 min") and usual.contains("effort 1.9 km, time 0:29\n")
   })
