@@ -1,10 +1,13 @@
-// Deduces the contours' heights from the labels.
+// Deduces the contours' heights from the labels. Here, a given height counts as one more label.
 import ./grid { Cell }
 import ./page { Interval }
 import ./terrain { Contour }
 
-// A label, and the contour that it's on.
-pub data Clue { cell: Cell, height: u32, index: Int, contour: Contour }
+// Heights from the command line, in metres, by the index of their contour.
+pub type GivenHeights = Map<Int, u32>
+
+// A label, and the contour that it's on. A given height has no cell.
+pub data Clue { cell: Cell?, height: u32, index: Int, contour: Contour }
 
 // The height of level 0 in the clue's group, if the clue is right.
 pub fn Clue.datum(self, interval: Interval) -> Int { @height - @contour.level * interval }

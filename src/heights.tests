@@ -1,7 +1,14 @@
 import ./drawings { sketch_of }
 
 // Surveys a crater in a hill, and two separate knolls. Each argument is three characters of a line.
-fn survey(foot: Str, rim: Str, crater: Str, knoll: Str = "---", other: Str = "---") -> Survey {
+fn survey(
+  foot: Str,
+  rim: Str,
+  crater: Str,
+  knoll: Str = "---",
+  other: Str = "---",
+  given: [(Int, u32)] = [],
+) -> Survey {
   sketch_of([
     "+---{foot}-----+",
     "| +-{rim}---+ |",
@@ -10,7 +17,7 @@ fn survey(foot: Str, rim: Str, crater: Str, knoll: Str = "---", other: Str = "--
     "| | '---' | |  '---'  '---'",
     "| +-------+ |",
     "+-----------+",
-  ]).survey()
+  ]).survey(Map.of(given, pair => pair))
 }
 
 fn Survey.quarrels(self) -> List<Text> {
@@ -49,6 +56,36 @@ test "each disputed group has its own conflict, and a sound one between them is 
 test "two labels on one line can conflict" {
   expect sketch_of([`.-10-.`, `'-20-'`]).survey().quarrels() == ["within [10, 20]"]
   expect sketch_of([`.-10-.`, `'-10-'`]).survey() == Survey { heights: [10], conflicts: [] }
+}
+
+test "a given height settles its own group and no other" {
+  pair: (Int, u32) = each((0, 105), (1, 115), (2, 115))
+  expect survey("---", "---", each("---", "115"), given: [pair])
+    == Survey { heights: [105, 115, 115, none, none], conflicts: [] }
+}
+
+test "a given height overrules no label, and no other given height" {
+  found = survey("100", "---", "---", "300", given: [(0, 110)])
+  expect found.heights == [none, none, none, 300, none]
+  expect found.quarrels() == ["within [100, 110]"]
+  expect survey("100", "---", "---", given: [(2, 120)]).quarrels() == ["within [100, 120]"]
+  expect survey("---", "---", "---", given: [(2, 120), (1, 130)]).quarrels()
+    == ["within [130, 120]"]
+}
+
+test "a given height doesn't settle a conflict between labels" {
+  found = survey("100", "100", "---", given: [(0, 100)])
+  expect found.heights == [none, none, none, none, none]
+  expect found.quarrels() == ["within [100, 100, 100]"]
+}
+
+test "a given height must be whole intervals from other groups" {
+  found = each(
+    survey("100", "---", "---", given: [(3, 305)]),
+    survey("---", "---", "---", given: [(3, 305), (0, 100)]),
+  )
+  expect found.heights == [none, none, none, none, none]
+  expect found.quarrels() == ["between [100, 305]"]
 }
 
 expect survey("---", "---", "---").heights.all(height => height is none)

@@ -4,19 +4,25 @@ import unicode
 import ./completed
 import ./effort { Pace }
 import ./figures { height_text }
-import ./heights { Clue, Conflict, Survey }
+import ./heights { Clue, Conflict, GivenHeights, Survey }
 import ./overlay { Route }
 import ./page { Page }
 import ./route_key
 import ./sketch { Sketch }
 
-pub fn write(sketch: Sketch, survey: Survey, routes: [Route], pace: Pace) -> Text {
+pub fn write(
+  sketch: Sketch,
+  survey: Survey,
+  routes: [Route],
+  pace: Pace,
+  given: GivenHeights = Map(),
+) -> Text {
   proved require sketch.has_shape_of(survey)
 
   var sections: List<Text> = [heading(sketch.page, pace)]
   for conflict in survey.conflicts { sections.push(conflict_table(conflict, sketch)) }
   if not sketch.loops.is_empty() { sections.push(completed.draw(sketch, survey, routes)) }
-  sections.push(contour_table(sketch, survey))
+  sections.push(contour_table(sketch, survey, given))
   for route in routes { sections.push(route_key.write(route, sketch, survey, pace)) }
   sections.join("\n")
 }
@@ -30,7 +36,7 @@ fn heading(page: Page, pace: Pace) -> Text {
     + "Pace: {pace} min per effort km\n"
 }
 
-fn contour_table(sketch: Sketch, survey: Survey) -> Text {
+fn contour_table(sketch: Sketch, survey: Survey, given: GivenHeights) -> Text {
   if sketch.loops.is_empty() { return "The sketch has no contours.\n" }
 
   var rows: List<List<Text>> = [["Contour", "At", "Inside", "Kind", "Height", "Source"]]
@@ -43,18 +49,20 @@ fn contour_table(sketch: Sketch, survey: Survey) -> Text {
       if contour.parent is some(parent) { "{parent + 1}" } else { "-" },
       if contour.is_hollow { "hollow" } else { "rise" },
       height_text(survey.heights[index]),
-      source(survey.heights[index] is not none, not drawn.labels.is_empty()),
+      source(survey.heights[index] is not none, given.has(index), not drawn.labels.is_empty()),
     ])
   }
 
   unicode.format_table(rows, [:right, :left, :right, :left, :right])
 }
 
-table source(is_known: Bool, has_label: Bool) -> Str {
-  true  | true  => "label"
-  true  | false => "deduced"
-  false | true  => "label in conflict"
-  false | false => "no label settles it"
+table source(is_known: Bool, is_given: Bool, has_label: Bool) -> Str {
+  true  | true  | _     => "given"
+  true  | false | true  => "label"
+  true  | false | false => "deduced"
+  false | true  | _     => "given in conflict"
+  false | false | true  => "label in conflict"
+  false | false | false => "no label settles it"
 }
 
 fn conflict_table(conflict: Conflict, sketch: Sketch) -> Text {
@@ -80,7 +88,8 @@ fn conflict_table(conflict: Conflict, sketch: Sketch) -> Text {
 fn clue_table(clues: [Clue], title: Str, value: fn(Clue) -> Int) -> Text {
   var rows: List<List<Text>> = [["Label", "At", "Contour", title]]
   for clue in clues {
-    rows.push(["{clue.height}", "{clue.cell}", "{clue.index + 1}", "{value(clue)} m"])
+    place = if clue.cell is some(cell) { "{cell}" } else { "--height" }
+    rows.push(["{clue.height}", place, "{clue.index + 1}", "{value(clue)} m"])
   }
 
   unicode.format_table(rows, [:right, :left, :right, :right])

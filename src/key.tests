@@ -58,3 +58,26 @@ test "the key for made-up land gives that land's heights and climb" (seed: u32) 
     expect text.contains("Ascent {climb} m, descent {climb} m")
   }
 }
+
+test "the key says which heights were given, even in a conflict" {
+  sketch = sketch_of([`.-10-. .----. .-50-. .----.`, `'----' '----' '----' '----'`])
+  given: GivenHeights = Map.of_pairs([(0, 10), (1, 30), (2, 60)])
+  expect write(sketch, sketch.survey(given), [], 15, given) == """
+    Contour interval: 10 m
+
+    Conflict: these labels can't all be right for the lines as drawn.
+    Label  At        Contour  Puts contour 3 at
+       50  2:17            3               50 m
+       60  --height        3               60 m
+
+    2  .-10-. .-30-. .-50-. .-?--.
+    3  '----' '----' '----' '----'
+
+    Contour  At    Inside  Kind   Height  Source
+          1  2:1        -  rise     10 m  given
+          2  2:8        -  rise     30 m  given
+          3  2:15       -  rise  unknown  given in conflict
+          4  2:22       -  rise  unknown  no label settles it
+
+    """
+}

@@ -1,6 +1,6 @@
 // Reads a whole sketch: its contours, their labels and its hollow marks.
 import ./grid { Cell }
-import ./heights { Clue, Survey }
+import ./heights { Clue, GivenHeights, Survey }
 import ./ink { ink_of, starts_label }
 import ./mistake { Mistake }
 import ./nesting { Nesting }
@@ -54,7 +54,7 @@ pub spec fn Sketch.has_shape_of(self, survey: Survey) -> Bool {
   }
 }
 
-pub fn Sketch.survey(self) -> Survey {
+pub fn Sketch.survey(self, given: GivenHeights = Map()) -> Survey {
   claim result.heights.size == @loops.size
   claim @has_shape_of(result)
 
@@ -69,9 +69,20 @@ pub fn Sketch.survey(self) -> Survey {
     }
   }
 
-  // No height is guessed: a contour gets one only if its group has a label.
+  // Nor is a given height.
+  claim every index in 0..@loops.size {
+    if given.get(index) is some(metres) {
+      if result.heights[index] is some(height) {
+        height == metres
+      } else {
+        heights.is_listed(@given_clue(index, metres), result.conflicts)
+      }
+    }
+  }
+
+  // No height is guessed: a contour gets one only if its group has a label or a given height.
   claim every at in 0..@loops.size {
-    if result.heights[at] is not none { @has_label_in(@terrain.contours[at].group) }
+    if result.heights[at] is not none { @has_clue_in(@terrain.contours[at].group, given) }
   }
 
   // Any two heights differ by a whole number of intervals, even on separate hills.
@@ -81,12 +92,13 @@ pub fn Sketch.survey(self) -> Survey {
     }
   }
 
-  heights.deduce(@terrain.contours, @clues(), @page.interval)
+  heights.deduce(@terrain.contours, @clues(given), @page.interval)
 }
 
-spec fn Sketch.has_label_in(self, group: Int) -> Bool {
+spec fn Sketch.has_clue_in(self, group: Int, given: GivenHeights) -> Bool {
   any index in 0..@loops.size {
-    @terrain.contours[index].group == group and not @loops[index].labels.is_empty()
+    @terrain.contours[index].group == group
+      and (not @loops[index].labels.is_empty() or given.has(index))
   }
 }
 
@@ -96,15 +108,29 @@ spec fn Sketch.clue(self, index: Int, label: Label) -> Clue {
   Clue { cell: label.cell, height: label.height, index, contour: @terrain.contours[index] }
 }
 
-fn Sketch.clues(self) -> List<Clue> {
-  // Every label is a clue, with the contour that it's on, and nothing else is.
+spec fn Sketch.given_clue(self, index: Int, height: u32) -> Clue {
+  require 0 <= index < @terrain.contours.size
+
+  Clue { cell: none, height, index, contour: @terrain.contours[index] }
+}
+
+fn Sketch.clues(self, given: GivenHeights) -> List<Clue> {
+  // Every label and given height is a clue, with the contour that it's on, and nothing else is.
   claim every index in 0..@loops.size {
     every label in @loops[index].labels { result.has(@clue(index, label)) }
   }
 
+  claim every index in 0..@loops.size {
+    if given.get(index) is some(height) { result.has(@given_clue(index, height)) }
+  }
+
   claim every clue in result {
     0 <= clue.index < @loops.size
-      and any label in @loops[clue.index].labels { clue == @clue(clue.index, label) }
+      and if clue.cell is none {
+        given.get(clue.index) is some(height) and clue == @given_clue(clue.index, height)
+      } else {
+        any label in @loops[clue.index].labels { clue == @clue(clue.index, label) }
+      }
   }
 
   var clues = List<Clue>()
@@ -112,6 +138,8 @@ fn Sketch.clues(self) -> List<Clue> {
     for label in @loops[index].labels {
       clues.push(Clue { cell: label.cell, height: label.height, index, contour })
     }
+
+    if given.get(index) is some(height) { clues.push(Clue { cell: none, height, index, contour }) }
   }
 
   clues
