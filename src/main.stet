@@ -1,10 +1,11 @@
-// contours SKETCH [OVERLAY...] [--reverse] [--pace N]
+// contours SKETCH [OVERLAY...] [--reverse] [--pace N] [--height N=H]...
 //
 // Reads the files and prints the answer key. No other module uses a port.
 import cli
 import io
 import system
 import ./effort { Pace, default_pace }
+import ./given { Given }
 import ./key
 import ./mistake { Mistake }
 import ./overlay { Route }
@@ -17,9 +18,12 @@ data Options {
   overlays: List<cli.File>,  // routes across the sketch, drawn like Aaaaa
   reverse: Bool,             // walk every route from its end to its start
   pace: Pace?,               // minutes per effort km, 15 by default; needs a scale
+  heights: List<Given>,      // give contour N of the key a height of H metres
 }
 
-Options is cli.Cli { sketch as "SKETCH", overlays as "OVERLAY" }
+Options is cli.Cli {
+  sketch as "SKETCH", overlays as "OVERLAY", heights as "--height N=H"
+}
 
 type BadInput { message: Text }
 
@@ -39,6 +43,10 @@ fn run(options: Options) -> u8 {
     fail BadInput { message: "{place}: --pace needs a scale, as in `{example}`" }
   }
 
+  given_heights = given.by_contour(options.heights, sketch.loops.size) catch e {
+    fail BadInput { message: "--height {e.message()}" }
+  }
+
   var routes = List<Route>()
   for file in options.overlays {
     routes.append(load(file, page => overlay.read_routes(page, sketch.page)))
@@ -48,9 +56,9 @@ fn run(options: Options) -> u8 {
     for edit route in routes { route.cells.reverse() }
   }
 
-  survey = sketch.survey()
+  survey = sketch.survey(given_heights)
   pace = options.pace else default_pace
-  io.with_stdout(add => add(key.write(sketch, survey, routes, pace))) catch e {
+  io.with_stdout(add => add(key.write(sketch, survey, routes, pace, given_heights))) catch e {
     return io.report(3, "contours: the key is incomplete: {e}")
   }
 
