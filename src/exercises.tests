@@ -2,6 +2,7 @@
 import random
 import ./effort { Pace }
 import ./grid { Cell }
+import ./heights { GivenHeights }
 import ./key
 import ./landscape { Chart, Ground, Landscape }
 import ./overlay { Route }
@@ -10,7 +11,13 @@ import ./scale { Scale }
 import ./sketch { Sketch }
 import ./trails
 
-type Exercise { land: Landscape, chart: Chart, scale: Scale? = none, pace: Pace = 15 }
+type Exercise {
+  land: Landscape,
+  chart: Chart,
+  scale: Scale? = none,
+  pace: Pace = 15,
+  given: GivenHeights = Map(),
+}
 
 fn Exercise.new(edit rng: random.Rng) -> Exercise {
   land = Landscape.new(edit rng)
@@ -20,7 +27,7 @@ fn Exercise.new(edit rng: random.Rng) -> Exercise {
 // Returns the key's sections that start with `title`.
 fn Exercise.sections(self, title: Str, routes: [Route] = []) -> List<Text> {
   sketch = Sketch.read(Page { ..Page.read(@chart.text(@land.interval)), scale: @scale })
-  text = key.write(sketch, sketch.survey(), routes, @pace)
+  text = key.write(sketch, sketch.survey(@given), routes, @pace, @given)
   text.split_text("\n\n").filter(section => section.starts_with(title)).map(section => "{section}")
 }
 
@@ -38,8 +45,10 @@ fn Exercise.number(self, flat: Int) -> Text {
 fn Exercise.group(self, line: Ground) -> Int { @land.groups[line.inner] }
 
 fn Exercise.is_known(self, line: Ground) -> Bool {
-  labels = @chart.labels.filter(label => @group(label.line) == @group(line))
-  not labels.is_empty() and labels.all(label => label.height == @land.height_of(label.line))
+  labels = @chart.labels.map(label => (label.line, label.height))
+  given = @given.map((at, height) => (@chart.outlines[at].line, Int(height)))
+  stated = (labels + given).filter(((other, _)) => @group(other) == @group(line))
+  not stated.is_empty() and stated.all(((other, height)) => height == @land.height_of(other))
 }
 
 fn Exercise.height(self, line: Ground) -> Text {
@@ -48,10 +57,12 @@ fn Exercise.height(self, line: Ground) -> Text {
 
 fn Exercise.contour_table(self) -> List<Text> {
   var rows: List<Text> = ["Contour At Inside Kind Height Source"]
-  for outline in @chart.outlines {
+  for at, outline in @chart.outlines {
     line = outline.line
     kind = if @land.is_hollow(line) { "hollow" } else { "rise" }
     source = match (@is_known(line), @chart.labels.any(label => label.line == line)) {
+      (true, _) if @given.has(at) => "given"
+      (false, _) if @given.has(at) => "given in conflict"
       (true, true) => "label"
       (true, false) => "deduced"
       (false, true) => "label in conflict"
@@ -352,4 +363,53 @@ test "with a scale, a profile shows each line in the column for its distance" (s
       })
     }
   }
+}
+
+// Gives some contours their heights, a few of them wrongly if there's another to contradict them.
+fn Exercise.give_heights(edit self, edit rng: random.Rng) {
+  odds = rng.float()
+  for at, outline in @chart.outlines {
+    if not rng.chance(odds) { continue }
+    is_wrong = @is_known(outline.line) and rng.chance(0.1)
+    error = if is_wrong { [-@land.interval, -1, 1, @land.interval][rng.below(4)] } else { 0 }
+    @given[at] = u32(@land.height_of(outline.line) + error)
+  }
+}
+
+test "given heights settle the land's own heights, climb, slopes and times, both ways" (seed: u32) {
+  var rng = random.new(seed)
+  scale = make_scale(edit rng)
+  var exercise = Exercise.new(edit rng)
+  if rng.chance(0.3) { exercise.mislabel(edit rng) }
+  exercise.give_heights(edit rng)
+  expect exercise.printed("Contour  ") == [exercise.contour_table()]
+
+  routes = both_ways(trails.make_routes(3, landscape.extent, edit rng))
+  expect exercise.printed("Route", routes) == routes.map(route => exercise.route_key(route))
+  exercise.scale = scale
+  expect exercise.printed("Route", routes) == routes.map(route => exercise.timed_key(route, scale))
+}
+
+// Returns each row that meets a line, without its height, slope and time. It needs a scale.
+fn Exercise.lines_met(self, routes: [Route]) -> List<Text> {
+  rows = @printed("Route", routes).flat_map(lines => lines.filter(line => line[0].is_digit()))
+  rows.map(row => {
+    words = row.words().list()
+    climb = words.size - 6
+    height = climb - (if words[climb - 1] == "unknown" { 1 } else { 2 })
+    "{words[..height]} {words[climb..climb + 4]}"
+  })
+}
+
+test "no given height, however wrong, changes a line met, its climb or its distance" (seed: u32) {
+  var rng = random.new(seed)
+  scale = make_scale(edit rng)
+  var exercise = Exercise { ..Exercise.new(edit rng), scale }
+  routes = trails.make_routes(3, landscape.extent, edit rng)
+  before = exercise.lines_met(routes)
+  for at in 0..exercise.chart.outlines.size {
+    if rng.chance(0.3) { exercise.given[at] = u32(rng.between(0, 4_294_967_295)) }
+  }
+
+  expect exercise.lines_met(routes) == before
 }

@@ -28,7 +28,15 @@ grep -Eq '^ +500 +501:500 +499 +rise +2502 m +deduced$' key
 test "$(grep -c crosses key)" = 999
 grep -qx 'Ascent 2497.5 m, descent 2500 m' key
 
-# The same with a scale, and then a route down it that's 10 million steps across in length.
+# The same with no label, and a height given to every contour, from the top down.
+sed 's/7/-/' sketch > unlabelled
+heights=$(awk 'BEGIN { for (n = 500; n >= 1; n--) print "--height", n "=" 5 * n }')
+"$PROGRAM" unlabelled overlay $heights > key
+test "$(grep -c ' m  given$' key)" = 500
+grep -Eq '^ +500 +501:500 +499 +rise +2500 m +given$' key
+grep -qx 'Ascent 2497.5 m, descent 2500 m' key
+
+# The first with a scale, and then a route down it that's 10 million steps across in length.
 (echo 'interval: 5, scale: 1 by 10000'; tail -n +2 sketch) > scaled
 "$PROGRAM" scaled overlay --pace 120 > key
 grep -qx 'Distance 1001 m, steep descent 2495 m, effort 42.6 km, time 85:13' key
