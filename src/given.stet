@@ -27,8 +27,29 @@ pub fn Refusal.message(self) -> Text {
 }
 
 pub fn by_contour(all: [Given], contour_count: Size) -> GivenHeights {
+  // It's refused exactly if a contour isn't in the sketch, or is named twice.
+  claim succeeds == every at in 0..all.size {
+    1 <= all[at].number <= contour_count
+      and every earlier in 0..at { all[earlier].number != all[at].number }
+  }
+
+  // Each height goes to the contour that it names, and to no other.
+  claim if succeeds {
+    every given in all { result.get(Int(given.number) - 1) == given.height }
+  }
+
+  claim if succeeds {
+    every index, _ in result {
+      any given in all { given.number == index + 1 }
+    }
+  }
+
   var heights = GivenHeights()
-  for given in all {
+  for at, given in all {
+    invariant every index, _ in heights {
+      any earlier in 0..at { all[earlier].number == index + 1 }
+    }
+
     if not (1 <= given.number <= contour_count) { fail Refusal.no_such_contour(given.number) }
     index = Int(given.number) - 1
     if heights.has(index) { fail Refusal.named_twice(given.number) }
