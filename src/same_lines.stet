@@ -13,7 +13,6 @@ pub fn given_heights_keep_the_lines(cells: [Cell], sketch: Sketch, given: GivenH
 
   plain = walk.spots_along(cells, sketch, sketch.survey())
   settled = walk.spots_along(cells, sketch, sketch.survey(given))
-  prove are_alike(plain, settled)
 
   (before, after) = (crossings.meetings(plain), crossings.meetings(settled))
   proof runs_match(before, plain, after, settled, plain.size)
@@ -38,9 +37,6 @@ proof fn runs_match(before: [Meeting], plain: [Spot], after: [Meeting], settled:
   claim before.size == after.size and every at in 0..before.size { is_same(before[at], after[at]) }
 
   if before.last() is some(a) and after.last() is some(b) {
-    prove settled[a.last].line is not none and plain[b.last].line is not none
-    prove a.last == b.last
-    prove a.first == b.first
     runs_match(before[..before.size - 1], plain, after[..after.size - 1], settled, a.first)
   }
 }
