@@ -8,12 +8,12 @@ scale, it also gives the route's distance, slopes and marching time.
     tmp/main examples/gemshorn.txt examples/gemshorn-routes.txt
     tmp/main examples/gemshorn.txt examples/gemshorn-routes.txt --reverse
 
-Name a sketch, and then any number of overlays. `--reverse` walks every route backwards, and
-`--pace N` sets the marching pace. Positions in the key and in messages are `line:column`, as in
-your editor.
+Name a sketch, and then any number of overlays. `--reverse` walks every route backwards,
+`--pace N` sets the marching pace, and `--height N=H` gives a contour its height. Positions in the
+key and in messages are `line:column`, as in your editor.
 
-It exits with 0, or with 1 if labels conflict (the key is still printed), 2 if an input can't be
-read or an option is wrong, and 3 if the key can't be written.
+It exits with 0, or with 1 if labels or given heights conflict (the key is still printed), 2 if an
+input can't be read or an option is wrong, and 3 if the key can't be written.
 
 ## The sketch
 
@@ -41,6 +41,20 @@ read or an option is wrong, and 3 if the key can't be written.
   Each ring of a deep hollow needs its own `v`. As on a real map, a hollow's first ring repeats the
   height of the rise around it.
 - One label settles its *group*: an outermost loop and all inside it. A separate hill needs its own.
+
+## Giving a height
+
+If a line has no room for a label, or its height belongs in the question, give it as an option:
+
+    tmp/main examples/gemshorn.txt --height 9=1840
+
+That puts contour 9 of the key's table at 1840 m, and its Source is then `given`. The height is in
+whole metres, from 0 to 4294967295. Repeat the option for other contours, but name each only once.
+
+A given height counts as a label. It settles its group, and routes, slopes, times and profiles use
+it. It doesn't replace a label: if it contradicts one or another given height, or isn't a whole
+number of intervals from those on other hills, the key lists them as a conflict. To change a height
+from class to class, leave its group unlabelled.
 
 ## The overlay
 
@@ -141,6 +155,17 @@ The proofs are about the numbers that the key is printed from, in every run that
 loop that runs through it. Every label reaches the deduction: either its contour gets that height,
 or it's listed in a conflict. Which characters join into which loop is only tested.
 
+**Given heights.**
+- A contour's number is refused exactly if the sketch doesn't have it, or it's named twice.
+- Each given height reaches the deduction as a label of the contour that it names, and of no other:
+  either that contour gets the height, or it's listed in a conflict. So what's said of labels under
+  Heights and Conflicts covers given heights too.
+- Given heights never change which lines a route meets, where along the route it meets them, or the
+  climb counted for each.
+
+Reading `N=H`, passing it on to the deduction, and that keys without `--height` are as they were
+are only tested.
+
 **Heights.**
 - Each contour is one interval above or below the one around it, or level with it, by the rule for
   rises and hollows. An outermost one is half an interval above the open ground, or below it if
@@ -188,8 +213,9 @@ zero are checked too. If a check failed, the command would stop with no key.
 
 **Only tested,** besides the above: refusals, exit codes and all the printing, including the
 completed sketch and the profile. The tests make up land of known heights, with upright, level and
-diagonal lines, and some wrong labels. They walk routes that bend and cross over it, both ways, and
-compare the printed tables with that land, with and without a scale. They also draw unlabelled rings
-that touch, which must be traced as drawn or refused, and type a label at every place on a loop.
-Labels that touch other lines, conflicts between groups, and profiles that are split or scaled down
-in height have their answers checked only in fixed examples.
+diagonal lines, and some wrong labels and given heights. They walk routes that bend and cross over
+it, both ways, and compare the printed tables with that land, with and without a scale. They also
+draw unlabelled rings that touch, which must be traced as drawn or refused, and type a label at
+every place on a loop. Labels that touch other lines, conflicts between groups, profiles that are
+split or scaled down in height, and given heights in a profile or the completed sketch have their
+answers checked only in fixed examples.
