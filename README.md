@@ -151,20 +151,22 @@ walked. A column is one step across, or as many as it takes to fit in 80 columns
 
 The proofs are about the numbers that the key is printed from, in every run that prints one.
 
+They take the input as the program has read it, and most of that reading is only tested: the
+interval, the scale and the options, which characters join into which loop, which loop holds each
+loop and hollow mark, and where each route goes and what lies under it. So a misread drawing can get
+a wrong key. Two loops that touch are sometimes read as one (see REVIEWS.md), so check that the key
+lists all your contours.
+
 **Labels.** Every number in the drawing becomes a label, with the value of its digits, and only of a
-loop that runs through it. Every label reaches the deduction: either its contour gets that height,
-or it's listed in a conflict. Which characters join into which loop is only tested.
+loop that runs through it. No label is ignored: either its contour gets that height, or it's listed
+in a conflict.
 
 **Given heights.**
 - A contour's number is refused exactly if the sketch doesn't have it, or it's named twice.
-- Each given height reaches the deduction as a label of the contour that it names, and of no other:
-  either that contour gets the height, or it's listed in a conflict. So what's said of labels under
-  Heights and Conflicts covers given heights too.
+- A given height counts as a label of the contour that it names, and of no other. Either that
+  contour gets the height, or it's listed in a conflict. Below, "labels" includes given heights.
 - Given heights never change which lines a route meets, where along the route it meets them, or the
-  climb counted for each.
-
-Reading `N=H`, passing it on to the deduction, and that keys without `--height` are as they were
-are only tested.
+  climb counted for each line. They can change the climb over open ground, and so the totals.
 
 **Heights.**
 - Each contour is one interval above or below the one around it, or level with it, by the rule for
@@ -175,47 +177,49 @@ are only tested.
 - A group whose labels agree gets all its heights, even if another group's labels don't. But if two
   such groups aren't whole intervals apart, no contour gets a height.
 
-Finding which loop holds each loop and hollow mark is only tested.
-
-**Conflicts.** One is reported exactly when two labels contradict each other. Both are in the same
-conflict, unless they're in different groups and one already conflicts within its own. A label is
-listed only with one that it contradicts, and a group's own conflict has all of that group's labels
-and no others.
+**Conflicts.**
+- A conflict is reported exactly when two labels contradict each other.
+- If a group's labels disagree, one conflict lists all of them, and no others.
+- Labels of the remaining groups are listed together if they aren't whole intervals apart.
+- Each label in a conflict contradicts at least one other in it.
 
 **Routes.**
-- Each time that a route is found on a line, that gets one row of its table, in order.
+- A route's table has one row for each time that it meets a line, in order.
 - A crossing counts one interval, starting or ending on a line half, and a touch nothing.
 - The ascent and descent are what the table's rises and falls add up to, open ground included.
 - A table has an unknown climb exactly if the route goes between two groups and lacks the heights
   of one or both.
 - Ascent minus descent is how far the route's end is above its start, if every line that it meets
   has a height.
-- Reversing a route's cells exactly swaps its ascent and descent.
+- Walking a route backwards exactly swaps its ascent and descent.
 
-Reading a route from its overlay, finding what lies under each point of it, and that `--reverse`
-reverses its cells are only tested.
+The total climb over open ground is proved. That each `open ground` row is in the right place, with
+its own part of that climb, is only tested. Steep descent and times depend on that too.
 
 **Distance, slopes and time.**
 - Each step adds its length on the ground, to the nearest metre, and a half step half of that.
-- Each row's distance, slope, steep descent and time follow the rules above, and so do the totals,
-  rounding included. A time is a minimum exactly if it comes after open ground of unknown climb.
+- Distances, slopes, steep descent and times follow from the table's rows by the rules above,
+  rounding included. A time is a minimum exactly if it comes after a row of unknown climb.
 - A route's time comes from the same ascent as its key has. Steep descent never exceeds descent, and
   times never fall down the table or exceed the total.
-- Reversing a route's cells keeps its distance, and turns each slope between two lines into its
+- Walking a route backwards keeps its distance, and turns each slope between two lines into its
   exact opposite. An unknown one stays unknown.
-
-Reading the scale and the pace, passing them to these sums, and that a sketch with no scale gets
-none of this are only tested.
 
 **Checked at run time.** A route never gets from one side of a line to the other without meeting
 it, and the proofs about routes rest on that. Indexes, overflow and that a slope's distance is above
 zero are checked too. If a check failed, the command would stop with no key.
 
-**Only tested,** besides the above: refusals, exit codes and all the printing, including the
-completed sketch and the profile. The tests make up land of known heights, with upright, level and
-diagonal lines, and some wrong labels and given heights. They walk routes that bend and cross over
-it, both ways, and compare the printed tables with that land, with and without a scale. They also
-draw unlabelled rings that touch, which must be traced as drawn or refused, and type a label at
-every place on a loop. Labels that touch other lines, conflicts between groups, profiles that are
-split or scaled down in height, and given heights in a profile or the completed sketch have their
-answers checked only in fixed examples.
+**Only tested,** besides the above:
+- That `--height`, `--reverse`, `--pace` and the scale are applied when they're given, and change
+  nothing when they're not.
+- Other refusals, and exit codes.
+- All the printing, including the completed sketch and the profile.
+
+The tests make up land of known heights, with upright, level and diagonal lines, and some wrong
+labels and given heights. They walk routes that bend and cross over it, both ways, and compare the
+printed tables with that land, with and without a scale. They type a label at every place on a loop.
+They also draw rings that touch, which must be traced as drawn or refused, but those rings have no
+labels and no `_`.
+
+Only fixed examples check labels that touch other lines, conflicts between groups, profiles that are
+split or scaled down in height, and given heights in a profile or the completed sketch.
