@@ -1,11 +1,7 @@
 # Notes
 
 ## Open questions about the spec
-- **What if a `--height` contradicts a label, or another `--height`?** The ticket says that the
-  contour has that height, but that would break rule 1 or 3, so the rules are kept. It's a conflict,
-  just as if the height were typed in as a label: the key lists them together, the heights stay
-  unknown, and the exit code is 1. So `--height` can't replace a label or settle a conflict, and
-  `--height 3=1890` conflicts with a label of 1800 on another hill if the interval is 20 m.
+None.
 
 ## Rules that must always hold
 1. Any two heights in the key differ by a whole number of intervals.
@@ -26,7 +22,7 @@
     crossing each one.
 
 ## Other rules
-The owner has settled the first five, and those about scales.
+The owner has settled the first five, those about scales, and the first about `--height`.
 - Separate hills don't share a height, since the open ground between them may slope unseen. A label
   settles only its own *group*: an outermost loop and all that it encloses.
 - Climb is one interval for each line crossed. The ground between two lines is halfway between their
@@ -43,6 +39,7 @@ The owner has settled the first five, and those about scales.
 - A route's climb within a group is counted from the lines, even if their heights are unknown.
 - Labels and the interval are whole numbers up to 4294967295. A dash before a label is part of the
   line, so a label can't be negative. A deduced height can, and the sketch shows it as `[-20]`.
+- A `--height` that contradicts a label or another given height is a conflict, and replaces neither.
 - Both numbers in `--height N=H` are plain digits, with no sign, space, `'` or unit. Leading zeros
   are allowed. A contour that's named twice is refused even if both heights are the same.
 - A contour with both a label and a given height has the Source `given`. If a conflict leaves a
