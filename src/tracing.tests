@@ -58,6 +58,25 @@ test "lines that touch are refused, rather than run into one another" {
   ]) == "forked_line at 2:4"
 }
 
+test "two hills that touch aren't read as one" {
+  expect mistake_in([
+    `  _1800_`,
+    ` /      \ ____`,
+    ` \______//    \`,
+    `        |      |`,
+    `        |      |`,
+    `         \____/`,
+  ]) == "forked_line at 4:10"
+  expect lengths([
+    `  _1800_`,
+    ` /      \  ____`,
+    ` \______/ /    \`,
+    `         |      |`,
+    `         |      |`,
+    `          \____/`,
+  ]) == [16, 16]
+}
+
 test "a label is part of its line, whichever way that runs" {
   loops = loops_in([
     `     .-100--.`,
