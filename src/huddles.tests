@@ -1,5 +1,6 @@
 // Draws loops that are packed so closely that they touch, inside and beside one another.
 import random
+import ./drawings { page_of }
 import ./grid { Cell, Step }
 import ./landscape { Chart, compass, origin }
 import ./page { Page }
@@ -115,4 +116,47 @@ test "loops with a space between them are traced as they were drawn" (seed: u32)
   }
 
   expect traced(draw(loops, each(Style.all))) == loops.map(cells => cells.sorted()).sorted()
+}
+
+// Unlike the rings, most of these turn without a corner character.
+const hills = [
+  `  _18_     __      __     ___    --    /--\    .-.    .--.`,
+  ` /    \   /  \    /  \   |   |  /  \   |  |   /   \  (    )`,
+  ` \____/  |    |  (    )  |___|  \  /   \--/   \   /   '--'`,
+  `         |    |   \__/           --            '-'`,
+  `          \__/`,
+]
+
+// Moves the cells so that the first is at `first`.
+fn moved(cells: [Cell], first: Cell) -> List<Cell> {
+  step = Step { down: first.line - cells[0].line, right: first.column - cells[0].column }
+  cells.map(cell => cell.after(step))
+}
+
+// Whether one loop is wholly to the left or the right of the other, in each row that they share.
+fn are_apart(first: [Cell], second: [Cell]) -> Bool {
+  [-1, 1].any(side => {
+    first.all(a => second.all(b => a.line != b.line or (a.column - b.column).sign() == side))
+  })
+}
+
+test "two hills are traced as they were drawn, or else are refused, wherever they touch" {
+  drawing = page_of(hills)
+  shapes = tracing.find_loops(drawing).map(found => found.cells.sorted())
+  pair = [shapes[each(0..8)], shapes[each(0..8)]]
+  middle = origin.after(Step { down: 6, right: 12 })
+  for down in 0..=5 {
+    for right in -9..=9 {
+      loops = [moved(pair[0], middle), moved(pair[1], middle.after(Step { down, right }))]
+      if not are_apart(loops[0], loops[1]) or not are_touching(loops[0], loops[1]) { continue }
+
+      var chart = Chart.blank(extent)
+      for which, cells in loops {
+        for at, cell in cells { chart.type_over(cell, "{drawing.at(pair[which][at])}") }
+      }
+
+      found = traced(chart) else continue
+      expect found == loops.sorted()
+    }
+  }
 }
