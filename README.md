@@ -42,6 +42,15 @@ input can't be read or an option is wrong, and 3 if the key can't be written.
   height of the rise around it.
 - One label settles its *group*: an outermost loop and all inside it. A separate hill needs its own.
 
+Two loops that touch can, rarely, be read as one with no warning, mostly where one touches a
+corner character or a label of the other, as below. So leave a space, or check that the key lists
+both.
+
+          +--+
+     ___ /    \
+    /   \+----+
+    \___/
+
 ## Giving a height
 
 If a line has no room for a label, or its height belongs in the question, give it as an option:
@@ -154,8 +163,7 @@ The proofs are about the numbers that the key is printed from, in every run that
 They take the input as the program has read it, and most of that reading is only tested: the
 interval, the scale and the options, which characters join into which loop, which loop holds each
 loop and hollow mark, and where each route goes and what lies under it. So a misread drawing can get
-a wrong key. Two loops that touch are sometimes read as one (see REVIEWS.md), so check that the key
-lists all your contours.
+a wrong key, as in the limits given under "The sketch".
 
 **Labels.** Every number in the drawing becomes a label, with the value of its digits, and only of a
 loop that runs through it. No label is ignored: either its contour gets that height, or it's listed
@@ -218,8 +226,8 @@ zero are checked too. If a check failed, the command would stop with no key.
 The tests make up land of known heights, with upright, level and diagonal lines, and some wrong
 labels and given heights. They walk routes that bend and cross over it, both ways, and compare the
 printed tables with that land, with and without a scale. They type a label at every place on a loop.
-They also draw rings that touch, which must be traced as drawn or refused, but those rings have no
-labels and no `_`.
+They also draw rings that touch, and pairs of hills in eight styles at every place where they touch,
+which must be traced as drawn or refused.
 
 Only fixed examples check labels that touch other lines, conflicts between groups, profiles that are
 split or scaled down in height, and given heights in a profile or the completed sketch.

@@ -66,7 +66,7 @@ test "two hills that touch aren't read as one" {
     `        |      |`,
     `        |      |`,
     `         \____/`,
-  ]) == "forked_line at 4:10"
+  ]) == "forked_line at 5:9"
   expect lengths([
     `  _1800_`,
     ` /      \  ____`,
@@ -75,6 +75,18 @@ test "two hills that touch aren't read as one" {
     `         |      |`,
     `          \____/`,
   ]) == [16, 16]
+}
+
+test "a loop may have a narrow neck" {
+  expect lengths([
+    ` __    +---+     ____`,
+    `/  \   |   |    /    \`,
+    `\  |   +-+ +-+  \    /`,
+    ` \ |     +-+ |   \  /`,
+    ` //        +-+    )(`,
+    `| \              /  \`,
+    `\_/              \__/`,
+  ]) == [15, 20, 18]
 }
 
 test "a label is part of its line, whichever way that runs" {
