@@ -89,6 +89,18 @@ test "a loop may have a narrow neck" {
   ]) == [15, 20, 18]
 }
 
+test "lines that run off the sketch aren't joined into a loop" {
+  expect mistake_in([
+    `   .--1800-----`,
+    `  /  .--------`,
+    ` |  |`,
+    `  \  '--------`,
+    `   '-----------`,
+  ]) == "open_line at 2:15"
+  expect mistake_in([`.-----1800-`, `| .-------`, `| '-------`, `'-----1800-`])
+    == "open_line at 2:11"
+}
+
 test "a label is part of its line, whichever way that runs" {
   loops = loops_in([
     `     .-100--.`,
