@@ -55,6 +55,8 @@ The owner has settled the first five, those about scales, and the first about `-
   is `0%`, even if it's slightly downhill.
 - A line may turn more sharply than a right angle, or join across a gap (under a `'`, over a `.`, or
   side on to a label), only where it touches nothing that it could join more cleanly.
+- Two level lines, or two upright ones, that lie side by side don't join where one runs on past the
+  other. A last character that differs from both lines, as a `-` after two rows of `_`, joins them.
 - A loop is refused if changing two of its joins would make two loops of it, with no sharp turn, gap
   or broken straight line, and a stroke points along one of the new joins.
 - A line runs through a label only from where it arrives to where it leaves. Digits that stick out

@@ -51,6 +51,13 @@ both.
     /   \+----+
     \___/
 
+A line that runs off the sketch is refused. But open lines can still pass for one loop, with no
+warning, if every loose end touches another and a corner, a label or a stroke of another kind could
+be the turn between them. This file of two contours is cut short, and is read as one:
+
+       .--1800--.
+      /.--------.\
+
 ## Giving a height
 
 If a line has no room for a label, or its height belongs in the question, give it as an option:
@@ -227,7 +234,7 @@ The tests make up land of known heights, with upright, level and diagonal lines,
 labels and given heights. They walk routes that bend and cross over it, both ways, and compare the
 printed tables with that land, with and without a scale. They type a label at every place on a loop.
 They also draw rings that touch, and pairs of hills in eight styles at every place where they touch,
-which must be traced as drawn or refused.
+which must be traced as drawn or refused. Hills that are cut off at any edge must be refused.
 
 Only fixed examples check labels that touch other lines, conflicts between groups, profiles that are
 split or scaled down in height, and given heights in a profile or the completed sketch.

@@ -109,6 +109,22 @@ pub fn has_gap(first: Ink, second: Ink, step: Step) -> Bool {
   step.down == 1 and (first is :high_corner or second is :low_corner)
 }
 
+// Whether a level or upright line just runs on past a parallel stroke that's diagonally next to it.
+// A character that differs from both its neighbours draws a turn instead, as a - does after two
+// rows of _.
+pub fn runs_past(page: Page, cell: Cell, other: Cell) -> Bool {
+  char = page.at(cell)
+  abreast = match char {
+    '-' | '_' => page.at(Cell { ..cell, column: other.column })
+    '|' | '(' | ')' => page.at(Cell { ..cell, line: other.line })
+    else => return false
+  }
+
+  ink_of(page.at(other)) == ink_of(char)
+    and (ink_of(abreast) == ink_of(char) or abreast.is_digit())
+    and (char == abreast or char == page.at(other))
+}
+
 table bond_of_aims(first: Aim, second: Aim, is_diagonal: Bool) -> Bond? {
   :straight           | :straight           | _     => :in_line
   :loose              | :loose              | false => :touching

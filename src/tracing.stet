@@ -175,9 +175,12 @@ fn possible_joins(page: Page, pieces: [Piece]) -> List<List<Join>> {
       bond = ink.bond(here, there, step) else continue
       other = owners.get(next) else panic("all ink is in a piece")
 
-      // A label is joined only at its nearest digit.
-      is_stacked = pieces[piece].spans(next.column) or pieces[other].spans(cell.column)
-      if step.is_diagonal() and is_stacked { continue }
+      if step.is_diagonal() {
+        // A label is joined only at its nearest digit, and parallel lines not even at their ends.
+        if pieces[piece].spans(next.column) or pieces[other].spans(cell.column) { continue }
+        if ink.runs_past(page, cell, next) or ink.runs_past(page, next, cell) { continue }
+      }
+
       by_bond[Int(bond)].push(Join {
         from: End { piece, cell },
         to: End { piece: other, cell: next },

@@ -21,6 +21,10 @@ test "a line may slope gently" {
   expect lengths([`    .--.__`, ` .-'      '.`, `|      _.-'`, ` '----'`]) == [22]
 }
 
+test "a loop may come to a point" {
+  expect lengths([` ____    ____    ___`, `/____\  -____-  (___)`]) == [10, 10, 8]
+}
+
 test "lines may run side by side without a gap" {
   expect lengths([
     `+----+  /----\    /\    .-..-.`,
