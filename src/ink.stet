@@ -47,6 +47,16 @@ pub spec fn starts_label(page: Page, cell: Cell) -> Bool {
   is_numeral(page, cell.line, cell.column) and not is_numeral(page, cell.line, cell.column - 1)
 }
 
+// Between two digits, a reader takes one of these for part of the number.
+pub fn is_separator(char: Char) -> Bool { char is '\'' | ',' | '.' }
+
+// A label starts at this cell, though it reads as the rest of the number before it.
+pub spec fn starts_midway(page: Page, cell: Cell) -> Bool {
+  starts_label(page, cell)
+    and is_separator(page.typed(cell.line, cell.column - 1))
+    and is_numeral(page, cell.line, cell.column - 2)
+}
+
 // These cells hold all of one number, and nothing else.
 pub spec fn is_number(page: Page, first: Cell, width: Int) -> Bool {
   starts_label(page, first)

@@ -20,6 +20,8 @@ pub type Sketch {
     if starts_label(@page, cell) { tracing.has_label_at(@loops, cell) }
   }
   claim every found in @loops { tracing.runs_through(@page, found.cells, found.labels) }
+  // What reads as one number is never taken for two labels.
+  claim every cell: Cell { not ink.starts_midway(@page, cell) }
 
 pub const hollow_mark: Char = 'v'
 
