@@ -39,6 +39,8 @@ The owner has settled the first five, those about scales, and the first about `-
 - A route's climb within a group is counted from the lines, even if their heights are unknown.
 - Labels and the interval are whole numbers up to 4294967295. A dash before a label is part of the
   line, so a label can't be negative. A deduced height can, and the sketch shows it as `[-20]`.
+- A `'` after a digit is a thousands mark if three or more digits follow, so `1'2000` is 12000 m. Any
+  character but `'`, `,` or `.` parts two labels.
 - A `--height` that contradicts a label or another given height is a conflict, and replaces neither.
 - Both numbers in `--height N=H` are plain digits, with no sign, space, `'` or unit. Leading zeros
   are allowed. A contour that's named twice is refused even if both heights are the same.

@@ -34,9 +34,9 @@ input can't be read or an option is wrong, and 3 if the key can't be written.
 - Draw closed loops with the strokes `- _ | / \ ( )` and the corners ``+ . , ' ` # *``. Lines may run
   side by side, but may not fork or cross. Where they touch at a bend, you may be asked to leave a
   space between them.
-- Type a height into its line, as `1800` or `1'800`. Keep it clear of other heights, and of bends in
-  other lines. One that touches another line is allowed, but can, rarely, be joined to the wrong
-  line with no warning.
+- Type a height into its line in whole metres, as `1800` or `1'800`. `1,800`, `12.5` and `18'00` are
+  refused. Keep it clear of other heights, and of bends in other lines. One that touches another
+  line is allowed, but can, rarely, be joined to the wrong line with no warning.
 - The ground rises into a loop, unless there's a `v` directly inside it, which makes it a hollow.
   Each ring of a deep hollow needs its own `v`. As on a real map, a hollow's first ring repeats the
   height of the rise around it.
@@ -173,8 +173,8 @@ loop and hollow mark, and where each route goes and what lies under it. So a mis
 a wrong key, as in the limits given under "The sketch".
 
 **Labels.** Every number in the drawing becomes a label, with the value of its digits, and only of a
-loop that runs through it. No label is ignored: either its contour gets that height, or it's listed
-in a conflict.
+loop that runs through it. Digits with just one `'`, `,` or `.` between them are never taken for two
+labels. No label is ignored: either its contour gets that height, or it's listed in a conflict.
 
 **Given heights.**
 - A contour's number is refused exactly if the sketch doesn't have it, or it's named twice.

@@ -12,6 +12,7 @@ pub table Problem   | message: Str {
   forked_line       | "this line could go on in more than one way; leave a space between the lines"
   crossed_lines     | "two lines cross here, which contours never do"
   label_too_large   | "a height must be at most 4294967295"
+  broken_number     | "a height is in whole metres, written as `1200` or `1'200`"
   stray_character   | "this character isn't part of a line, a height or a hollow mark (v)"
   loose_hollow_mark | "this hollow mark isn't inside any contour"
   different_header  | "an overlay must have the sketch's interval, on the same line"

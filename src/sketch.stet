@@ -1,7 +1,7 @@
 // Reads a whole sketch: its contours, their labels and its hollow marks.
-import ./grid { Cell }
+import ./grid { Cell, Step }
 import ./heights { Clue, GivenHeights, Survey }
-import ./ink { ink_of, starts_label }
+import ./ink { ink_of, is_in_label, starts_label }
 import ./mistake { Mistake }
 import ./nesting { Nesting }
 import ./page { Page }
@@ -30,6 +30,7 @@ pub fn Sketch.read(page: Page) -> Sketch {
 
   strays = page.cells_where(char => char != ' ' and char != hollow_mark and ink_of(char) is none)
   if strays.first() is some(cell) { fail Mistake { cell, problem: :stray_character } }
+  refuse_broken_numbers(page)
 
   loops = tracing.find_loops(page)
   nesting = Nesting.of(loops.map(found => found.cells))
@@ -41,6 +42,23 @@ pub fn Sketch.read(page: Page) -> Sketch {
   }
 
   Sketch { page, loops, nesting, terrain: Terrain.of(outlines) }
+}
+
+// A separator between two digits has to be a thousands mark.
+fn refuse_broken_numbers(page: Page) {
+  claim if succeeds {
+    every cell: Cell { not ink.starts_midway(page, cell) }
+  }
+
+  (left, right) = (Step { down: 0, right: -1 }, Step { down: 0, right: 1 })
+  var cell = page.cells_where(ink.is_separator).first_where(mark => {
+    page.at(mark.after(left)).is_digit()
+      and page.at(mark.after(right)).is_digit()
+      and not is_in_label(page, mark)
+  }) else return
+
+  while is_in_label(page, cell.after(left)) { cell = cell.after(left) }
+  fail Mistake { cell, problem: :broken_number }
 }
 
 // A group's heights are all unknown, or else are as far apart as its contours' levels say.
