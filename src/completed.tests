@@ -21,3 +21,10 @@ test "heights go where there's room, and a route never hides a label" {
     `8  a`,
   ]
 }
+
+test "a hollow mark shows through a route, even at its start" {
+  sketch = sketch_of([`.-10-.`, `| v  |`, `'----'`])
+  (trail, expected) = each(("Aaaaaaa", "3  Aavaaaa"), ("  Aaaaa", "3  | vaaaa"))
+  routes = overlay.read_routes(page_of(["", trail]), sketch.page)
+  expect draw(sketch, sketch.survey(), routes).lines()[1] == expected
+}
