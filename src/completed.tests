@@ -1,4 +1,6 @@
+import random
 import ./drawings { page_of, sketch_of }
+import ./landscape { Landscape }
 
 test "heights go where there's room, and a route never hides a label" {
   sketch = sketch_of([
@@ -27,4 +29,34 @@ test "a hollow mark shows through a route, even at its start" {
   (trail, expected) = each(("Aaaaaaa", "3  Aavaaaa"), ("  Aaaaa", "3  | vaaaa"))
   routes = overlay.read_routes(page_of(["", trail]), sketch.page)
   expect draw(sketch, sketch.survey(), routes).lines()[1] == expected
+}
+
+// Reads a completed sketch back, without the numbers of its lines.
+fn read_back(text: Str) -> Page {
+  lines = text.lines()
+  margin = "{lines.size + 1}  ".size
+  page_of(lines.map(line => line[min(margin, line.size)..]))
+}
+
+test "every hollow mark and label stays in its place, whatever routes cover it" (seed: u32) {
+  var rng = random.new(seed)
+  land = Landscape.new(edit rng)
+  sketch = Sketch.read(Page.read(land.chart(edit rng).text(land.interval)))
+  marks = sketch.page.cells_where(char => char == 'v')
+  kept = marks + sketch.page.cells_where(char => char.is_digit())
+
+  // Over each of them, a route starts, passes or ends.
+  routes = kept.map(cell => {
+    (first, down) = (-rng.below(3), rng.between(-1, 1))
+    cells = List.filled_by(3, at => Cell {
+      line: cell.line + down * (first + at),
+      column: cell.column + first + at,
+    })
+
+    Route { name: 'A', cells }
+  })
+
+  shown = read_back(draw(sketch, sketch.survey(), routes))
+  expect shown.cells_where(char => char == 'v') == marks
+  expect kept.all(cell => shown.at(cell) == sketch.page.at(cell))
 }
