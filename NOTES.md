@@ -20,6 +20,7 @@ None.
 10. Without `--height`, every key is exactly what it was before there was that option.
 11. `--height` never changes which lines a route meets, their distances, or the climb counted for
     crossing each one.
+12. The completed sketch shows every hollow mark.
 
 ## Other rules
 The owner has settled the first five, those about scales, and the first about `--height`.

@@ -111,9 +111,13 @@ is read as stopping short or cutting the corner.
 ## The key
 
 It has any conflicts, the sketch with its heights filled in, a table of the contours, and then each
-route. Every line crossed counts one interval, starting or ending on a line counts half, and
-touching one counts nothing. The open ground between two separate hills counts if both heights are
-known, and is marked unknown otherwise. The example's key ends:
+route.
+
+In that completed sketch, labels and each `v` are on top of the routes, even of a route's capital.
+
+Every line crossed counts one interval, starting or ending on a line counts half, and touching one
+counts nothing. The open ground between two separate hills counts if both heights are known, and is
+marked unknown otherwise. The example's key ends:
 
       41  7:42  crosses down        1  1800 m  -20 m
                 open ground                    +80 m

@@ -4,7 +4,7 @@ import ./heights { Survey }
 import ./ink { is_in_label }
 import ./overlay { Route }
 import ./page { Page }
-import ./sketch { Sketch }
+import ./sketch { Sketch, hollow_mark }
 
 pub fn draw(sketch: Sketch, survey: Survey, routes: [Route]) -> Text {
   var page = copy sketch.page
@@ -12,10 +12,12 @@ pub fn draw(sketch: Sketch, survey: Survey, routes: [Route]) -> Text {
     for cell in route.cells { page.put(cell, route.name.lower_ascii()) }
   }
 
-  // Starts go on top, and labels over those, since part of a number would read as another height.
+  // Starts go on top, and labels and hollow marks over those. Part of a number would read as
+  // another height, and a hollow without its mark as a hill.
   for route in routes { page.put(route.cells[0], route.name) }
   for cell in sketch.page.cells_where(char => char != ' ') {
-    if is_in_label(sketch.page, cell) { page.put(cell, sketch.page.at(cell)) }
+    typed = sketch.page.at(cell)
+    if typed == hollow_mark or is_in_label(sketch.page, cell) { page.put(cell, typed) }
   }
 
   for index, drawn in sketch.loops {
