@@ -60,3 +60,9 @@ test "every hollow mark and label stays in its place, whatever routes cover it" 
   expect shown.cells_where(char => char == 'v') == marks
   expect kept.all(cell => shown.at(cell) == sketch.page.at(cell))
 }
+
+test "a height is left out, rather than run into a label" {
+  rows = [` .--------.`, ` |  .-.   |`, ` | /   \  |`, ` | '---'900`, ` |        |`, ` '--------'`]
+  sketch = sketch_of(rows)
+  expect draw(sketch, sketch.survey(), []).lines().map(line => line[3..]) == rows
+}
