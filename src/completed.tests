@@ -66,3 +66,33 @@ test "a height is left out, rather than run into a label" {
   sketch = sketch_of(rows)
   expect draw(sketch, sketch.survey(), []).lines().map(line => line[3..]) == rows
 }
+
+const non_digits = ascii_set_where(char => not char.is_digit())
+
+// Returns the numbers that a reader sees in a completed sketch of up to eight rows.
+fn numbers_in(text: Str) -> List<Text> {
+  drawing = text.lines().map(line => line[3..]).join(" ")
+  joined = drawing.replace("'", "").replace(",", "").replace(".", "")
+  joined.split_in(non_digits).filter(word => word != "").map(word => "{word}").sorted()
+}
+
+test "a height is written exactly if it fits clear of the labels at its line's corners" {
+  (width, corner) = (each(1..=7), each(".", ","))
+  walls = List.filled_by(4, _ => each("|", "900"))
+  (dashes, ground) = ("-".repeat(width), " ".repeat(width))
+  sketch = sketch_of([
+    "  +-{dashes}-+",
+    "900 {ground} |",
+    "  | {ground} |",
+    "{walls[0].pad_start(3)}{corner}{dashes}{corner}{walls[1]}",
+    "  ||{ground}||",
+    "{walls[2].pad_start(3)}'{dashes}'{walls[3]}",
+    "  | {ground} |",
+    "  +-{dashes}-+",
+  ])
+
+  var expected: List<Text> = List.filled(1 + walls.count(wall => wall == "900"), "900")
+  has_room = walls.chunks(2).any(row => width - row.count(wall => wall == "900") >= 3)
+  if has_room { expected.push("910") }
+  expect numbers_in(draw(sketch, sketch.survey(), [])) == expected
+}
