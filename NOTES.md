@@ -20,7 +20,8 @@ None.
 10. Without `--height`, every key is exactly what it was before there was that option.
 11. `--height` never changes which lines a route meets, their distances, or the climb counted for
     crossing each one.
-12. The completed sketch shows every hollow mark.
+12. The completed sketch shows every hollow mark, and never runs a height that it writes into another
+    number.
 
 ## Other rules
 The owner has settled the first five, those about scales, and the first about `--height`.
@@ -49,7 +50,9 @@ The owner has settled the first five, those about scales, and the first about `-
   given contour unknown, its Source is `given in conflict`, and the completed sketch doesn't show
   the given height.
 - A conflict lists a given height after its contour's labels, with `--height` in place of a position.
-- The completed sketch writes a height, or `?`, only where a row of dashes has room for it.
+- The completed sketch writes a height, or `?`, in its line's longest row of dashes that has room, as
+  near to the middle as it can. A negative height's brackets count as part of the number, so they
+  keep clear of other numbers too. A `?` isn't a number, and needn't.
 - Lines and routes run from one character's centre to the next. A route can therefore cross a
   diagonal line at a half step, and the key then gives the cell before the crossing.
 - Without a scale, distance is in steps of one character, diagonal or not.

@@ -114,6 +114,8 @@ It has any conflicts, the sketch with its heights filled in, a table of the cont
 route.
 
 In that completed sketch, labels and each `v` are on top of the routes, even of a route's capital.
+A height is never written next to another number, or with just a `'`, `,` or `.` between them. It
+goes elsewhere on its line, or is left out if there's no room. The table still gives it.
 
 Every line crossed counts one interval, starting or ending on a line counts half, and touching one
 counts nothing. The open ground between two separate hills counts if both heights are known, and is

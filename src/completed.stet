@@ -1,10 +1,12 @@
 // Redraws a sketch with its routes on top, and the missing heights written into its lines.
 import ./grid { Cell }
 import ./heights { Survey }
-import ./ink { is_in_label }
+import ./ink { is_in_label, is_separator }
 import ./overlay { Route }
 import ./page { Page }
 import ./sketch { Sketch, hollow_mark }
+
+const unknown = "?"
 
 pub fn draw(sketch: Sketch, survey: Survey, routes: [Route]) -> Text {
   var page = copy sketch.page
@@ -22,8 +24,8 @@ pub fn draw(sketch: Sketch, survey: Survey, routes: [Route]) -> Text {
 
   for index, drawn in sketch.loops {
     if not drawn.labels.is_empty() { continue }
-    label = if survey.heights[index] is some(metres) { label_for(metres) } else { "?" }
-    start = room_for(label.size, drawn.cells, page) else continue
+    label = if survey.heights[index] is some(metres) { label_for(metres) } else { unknown }
+    start = room_for(label, drawn.cells, page) else continue
     for right, char in label.char_list() {
       page.put(Cell { ..start, column: start.column + right }, char)
     }
@@ -37,26 +39,41 @@ fn label_for(metres: Int) -> Text {
   if metres < 0 { "[{metres}]" } else { "{metres}" }
 }
 
-// Returns where a label starts if it's centred in the loop's longest row of dashes, or none if that
-// row is too short.
-fn room_for(width: Int, cells: [Cell], page: Page) -> Cell? {
-  dashes = cells.filter(cell => page.at(cell) is '-' | '_').sorted()
-  var best: Cell? = none, longest = width - 1, run = 0
-  for at, cell in dashes {
-    run = if at > 0 and dashes[at - 1] == Cell { ..cell, column: cell.column - 1 } {
-      run + 1
-    } else {
-      1
-    }
-
-    if run > longest {
-      longest = run
-      best = Cell { ..cell, column: cell.column - run + 1 + (run - width) / 2 }
-    }
+// Returns where a label starts: in the loop's longest row of dashes that has room, and as near to
+// its middle as other numbers allow.
+fn room_for(label: Str, cells: [Cell], page: Page) -> Cell? {
+  for row in rows_of_dashes(cells, page).sorted_by(row => -row.size) {
+    spare = row.size - label.size
+    if spare < 0 { break }
+    starts = row[..spare + 1].filter(start => label == unknown or is_clear(start, label.size, page))
+    middle = row[spare / 2].column
+    if starts.min_by(start => (start.column - middle).abs()) is some(start) { return start }
   }
 
-  best
+  none
 }
+
+fn rows_of_dashes(cells: [Cell], page: Page) -> List<List<Cell>> {
+  var rows = List<List<Cell>>()
+  dashes = cells.filter(cell => page.at(cell) is '-' | '_').sorted()
+  for at, cell in dashes {
+    if at == 0 or dashes[at - 1] != Cell { ..cell, column: cell.column - 1 } { rows.push([]) }
+    rows[rows.size - 1].push(cell)
+  }
+
+  rows
+}
+
+// Whether a height in these cells wouldn't run into a number on either side.
+fn is_clear(start: Cell, width: Int, page: Page) -> Bool {
+  [(-1, -2), (width, width + 1)].all(((near, far)) => {
+    next = page.at(Cell { ..start, column: start.column + near })
+    beyond = page.at(Cell { ..start, column: start.column + far })
+    not is_in_number(next) and not (is_separator(next) and is_in_number(beyond))
+  })
+}
+
+fn is_in_number(char: Char) -> Bool { char is '0'..='9' | '[' | ']' }
 
 fn numbered(page: Page) -> Text {
   margin = "{page.interval_line + page.rows.size}".size

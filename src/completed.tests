@@ -96,3 +96,12 @@ test "a height is written exactly if it fits clear of the labels at its line's c
   if has_room { expected.push("910") }
   expect numbers_in(draw(sketch, sketch.survey(), [])) == expected
 }
+
+test "a negative height keeps clear of a label too, but a ? needn't" {
+  sketch = sketch_of([`+------+`, `|.----.5`, `||    ||`, `|'----'|`, `+------+`])
+  negative = draw(sketch, Survey { heights: [5, -5], conflicts: [] }, []).lines()
+  expect negative[1] == "3  |.----.5" and negative[3] == "5  |'[-5]'|"
+
+  conflicting = sketch_of([`+-7-+`, `|.-.5`, `|| ||`, `|'-'|`, `+---+`])
+  expect draw(conflicting, conflicting.survey(), []).lines()[1] == "3  |.?.5"
+}
