@@ -15,13 +15,14 @@ None.
    exact opposite.
 8. A route's time comes from the same ascent that the key prints. Steep descent never exceeds
    descent, and times never fall down the table or exceed the total.
-9. Without `--height`, a sketch with no scale gets exactly the key that it got before there were
-   scales.
-10. Without `--height`, every key is exactly what it was before there was that option.
+9. Scales change nothing in the key of a sketch that has none.
+10. `--height` changes nothing in a key that's made without it.
 11. `--height` never changes which lines a route meets, their distances, or the climb counted for
     crossing each one.
 12. The completed sketch shows every hollow mark, and never runs a height that it writes into another
     number.
+13. The refusals of merged and unclosed loops don't change the key of closed loops that keep clear
+    of each other, or just run side by side.
 
 ## Other rules
 The owner has settled the first five, those about scales, and the first about `--height`.

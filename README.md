@@ -240,7 +240,8 @@ The tests make up land of known heights, with upright, level and diagonal lines,
 labels and given heights. They walk routes that bend and cross over it, both ways, and compare the
 printed tables with that land, with and without a scale. They type a label at every place on a loop.
 They also draw rings that touch, and pairs of hills in eight styles at every place where they touch,
-which must be traced as drawn or refused. Hills that are cut off at any edge must be refused.
+which must be traced as drawn or refused. Hills that are cut off at any edge must be refused. In the
+completed sketch, they put routes over every hollow mark and label, and labels at a line's corners.
 
 Only fixed examples check labels that touch other lines, conflicts between groups, profiles that are
 split or scaled down in height, and given heights in a profile or the completed sketch.
