@@ -270,10 +270,12 @@ fn Piece.is_strained(self) -> Bool {
 // waist. So a loop is refused if two rivals would cut it in two, and a stroke points along one of
 // them. Without that, it's just a narrow neck.
 fn refuse_merged_loops(pieces: [Piece], rivals: [Join], loops: [Loop]) {
+  pointed = rivals.filter(rival => rival.bond is :pointing | :pointing_diagonally | :right_angle)
+  if pointed.is_empty() { return }
+
   between = Map.of(rivals, rival => ((rival.from.piece, rival.to.piece), rival))
   owners = steps_from(Set.of(rivals.map(rival => rival.from.cell)), loops)
-  for near in rivals {
-    if near.bond is :touching | :touching_diagonally { continue }
+  for near in pointed {
     for out in near.replaces(pieces) {
       owner = owners.get((out.from.cell, out.to.cell)) else continue
       for back in near.reversed().replaces(pieces) {
