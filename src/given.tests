@@ -1,13 +1,6 @@
-// Tries `--height` on the real main, on a simulated machine.
+// Tries `--height` on the real main.
 import server/scenarios { CommandResult, run_command, write_file }
-import ./main
-
-fn with_sketch(sketch: Str, scene: fn()) {
-  scenarios.run(main.main, autostart: false, () => {
-    write_file("map", sketch)
-    scene()
-  })
-}
+import ./tool { refusal, with_tool }
 
 const knoll = """
   The knoll
@@ -20,7 +13,8 @@ const knoll = """
   """
 
 test "a given height is used for routes, slopes, times and profiles" with scenarios {
-  with_sketch(knoll, () => {
+  with_tool(() => {
+    write_file("map", knoll)
     write_file("walk", "The knoll\ninterval: 20 m\n\n\n         Aaaaaaaaaaaaaaa\n")
     expect run_command("map walk --height 3=1880") == CommandResult {
       stdout: """
@@ -76,7 +70,8 @@ test "the rest of a group follows from a given hollow" with scenarios {
       | '----------------' |
       '--------------------'
     """
-  with_sketch(crater, () => {
+  with_tool(() => {
+    write_file("map", crater)
     expect run_command("map --height 3=950") == CommandResult {
       stdout: """
         The crater
@@ -110,7 +105,8 @@ test "heights may be given to several contours, in any order" with scenarios {
     """
   options =
     each("--height 2=1175 --reverse --height 1=1250", "--height 1=1250 --height 2=1175 --reverse")
-  with_sketch(hills, () => {
+  with_tool(() => {
+    write_file("map", hills)
     write_file("walk", "Three hills\ninterval: 25 m\n\n     Aaaaaaaaaaaaaaaaaaaaaaa\n")
     expect run_command("map walk {options}") == CommandResult {
       stdout: """
@@ -157,7 +153,8 @@ test "heights may be given to several contours, in any order" with scenarios {
 }
 
 test "a height that could be deduced is still shown as given" with scenarios {
-  with_sketch(knoll, () => {
+  with_tool(() => {
+    write_file("map", knoll)
     expect run_command("map --height 2=1820") == CommandResult {
       stdout: """
         The knoll
@@ -182,7 +179,8 @@ test "a height that could be deduced is still shown as given" with scenarios {
 }
 
 test "a height that contradicts a label is a conflict" with scenarios {
-  with_sketch(knoll, () => {
+  with_tool(() => {
+    write_file("map", knoll)
     for value in ["1=1820", "2=1840", "3=1890"] {
       outcome = run_command("map --height {value}")
       expect outcome.exit_code == 1 and outcome.stdout.count("unknown") == 3
@@ -193,7 +191,8 @@ test "a height that contradicts a label is a conflict" with scenarios {
 }
 
 test "a height is whole metres from 0 to 4294967295" with scenarios {
-  with_sketch(knoll.replace("1800", "----"), () => {
+  with_tool(() => {
+    write_file("map", knoll.replace("1800", "----"))
     key = run_command("map --height 2=0 --height=03=040").stdout
     expect key.contains("-20 m  deduced") and key.contains(" 0 m  given")
     expect key.contains("40 m  given")
@@ -202,7 +201,8 @@ test "a height is whole metres from 0 to 4294967295" with scenarios {
 }
 
 test "a value of any other form is refused" with scenarios {
-  with_sketch(knoll, () => {
+  with_tool(() => {
+    write_file("map", knoll)
     for value in [
       "3=1880.5", "3=4294967296", "3=-20", "3=+1880", "+3=1880", "-3=1880", "3=1880m", "3=1_880",
       "3=0x10", "3=1880=1", "3=1880,2=1820", "3=", "=1880", "3", "a=b", "99999999999999999999=1",
@@ -216,19 +216,17 @@ test "a value of any other form is refused" with scenarios {
 
 expect ["3 =1880", "3= 1880", "3=1'880", ""].all(text => Given.read(text) is none)
 
-fn refusal(message: Str) -> CommandResult {
-  CommandResult { exit_code: 2, stderr: "contours: --height {message}\n" }
-}
-
 test "a contour that the sketch doesn't have, or that's named twice, is refused" with scenarios {
-  with_sketch(knoll, () => {
+  with_tool(() => {
+    write_file("map", knoll)
     for number in ["0", "4", "18446744073709551615"] {
       expect run_command("map --height {number}=1880")
-        == refusal("names contour {number}, which the sketch doesn't have")
+        == refusal("--height names contour {number}, which the sketch doesn't have")
     }
 
     for again in ["3=1880", "03=1900", "2=1820 --height 3=1880"] {
-      expect run_command("map --height 3=1880 --height {again}") == refusal("names contour 3 twice")
+      expect run_command("map --height 3=1880 --height {again}")
+        == refusal("--height names contour 3 twice")
     }
   })
 }

@@ -1,11 +1,7 @@
-// These tests run the real main on a simulated machine.
+// Keys and refusals from the real main. Scales are in scaled_keys.tests, and `--height` is in
+// given.tests.
 import server/scenarios { CommandResult, run_command, write_file }
-
-fn with_tool(scene: fn()) { scenarios.run(main, autostart: false, scene) }
-
-fn refusal(message: Str) -> CommandResult {
-  CommandResult { exit_code: 2, stderr: "contours: {message}\n" }
-}
+import ./tool { refusal, with_tool }
 
 test "a file that can't be read is named, with the place to mend" with scenarios {
   with_tool(() => {
@@ -126,8 +122,6 @@ test "an overlay that doesn't match gets no key" with scenarios {
   })
 }
 
-fn knoll(header: Str) -> Text { "Exercise\n{header}\n .-1800-.\n |      |\n '------'\n" }
-
 test "a height with a comma, a point or a misplaced ' is refused" with scenarios {
   with_tool(() => {
     for number in ["1,200", "12.5", "18'00", "1'200.5", "1'200'00"] {
@@ -164,44 +158,6 @@ test "a title may hold any number, and a label may sit between corners" with sce
               2  3:11       -  rise  1240 m  label
 
         """,
-    }
-  })
-}
-
-test "a bad or different scale is refused at its line" with scenarios {
-  with_tool(() => {
-    write_file("map", knoll("interval: 20 m, scale: 50 m by 0 m"))
-    expect run_command("map") == refusal(
-      "map:2:1: a scale must be like `scale: 50 m by 100 m`, in whole metres from 1 to 10000"
-    )
-
-    write_file("map", knoll("interval: 20 m, scale: 50 m by 100 m"))
-    write_file("walk", "Exercise\ninterval: 20 m, scale: 100 m by 50 m\n\nAaaa\n")
-    expect run_command("map walk") == refusal(
-      "walk:2:1: an overlay may leave the scale out, but any it gives must be the sketch's"
-    )
-  })
-}
-
-test "a pace needs a scale, even if it's the usual one" with scenarios {
-  pace = each(15, 20)
-  with_tool(() => {
-    write_file("map", knoll("interval: 20 m"))
-    expect run_command("map --pace {pace}")
-      == refusal("map:2:1: --pace needs a scale, as in `interval: 20 m, scale: 50 m by 100 m`")
-  })
-}
-
-test "a pace is a whole number from 1 to 120" with scenarios {
-  with_tool(() => {
-    write_file("map", knoll("interval: 20 m, scale: 50 m by 100 m"))
-    for pace in [1, 120] {
-      expect run_command("map --pace {pace}").stdout.contains("\nPace: {pace} min per effort km\n")
-    }
-
-    for pace in ["0", "121", "-15", "7.5", "fast", "99999999999999999999", ""] {
-      outcome = run_command("map --pace {pace}")
-      expect outcome.exit_code == 2 and outcome.stdout == "" and outcome.stderr.contains("--pace")
     }
   })
 }

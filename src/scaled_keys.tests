@@ -1,14 +1,6 @@
-// Whole keys for sketches that have a scale, from the real main on a simulated machine.
+// Tries scales and `--pace` on the real main.
 import server/scenarios { CommandResult, run_command, write_file }
-import ./main
-
-fn with_files(sketch: Str, routes: Str, scene: fn()) {
-  scenarios.run(main.main, autostart: false, () => {
-    write_file("map", sketch)
-    write_file("walk", routes)
-    scene()
-  })
-}
+import ./tool { refusal, with_tool }
 
 const terraces = """
   Exercise
@@ -26,7 +18,9 @@ const terraces = """
 
 test "a scale gives each route its distance, slopes and time" with scenarios {
   routes = "Exercise\ninterval: 20 m\n\n\n\n\nAaaaaaaaaaaaaaaaaaaaaaaaaaaaaaa\n"
-  with_files(terraces, routes, () => {
+  with_tool(() => {
+    write_file("map", terraces)
+    write_file("walk", routes)
     expect run_command("map walk") == CommandResult {
       stdout: """
         Exercise
@@ -80,7 +74,9 @@ test "a scale gives each route its distance, slopes and time" with scenarios {
 test "--pace sets the times, here of a route that starts on a line and follows another"
     with scenarios {
   routes = "Exercise\ninterval: 20 m, scale: 50 m by 100 m\n\n\n\n  Aaaaaaaaaaaaaaaaaaaaaaaaaaa\n"
-  with_files(terraces, routes, () => {
+  with_tool(() => {
+    write_file("map", terraces)
+    write_file("walk", routes)
     expect run_command("map walk --reverse --pace 20") == CommandResult {
       stdout: """
         Exercise
@@ -170,7 +166,9 @@ test "steps down and diagonal steps have their own lengths" with scenarios {
              a
              a
     """
-  with_files(sketch, routes, () => {
+  with_tool(() => {
+    write_file("map", sketch)
+    write_file("walk", routes)
     expect run_command("map walk") == CommandResult {
       stdout: """
         Exercise
@@ -234,7 +232,9 @@ test "times after open ground of unknown climb are minimums" with scenarios {
      '--------'     '--------'    '---------'
     """
   routes = "Exercise\ninterval: 20 m\n\n\n    Aaaaaaaaaaaaaaaaaaaaaaaaaaaaaaaaaaaaaaa\n"
-  with_files(sketch, routes, () => {
+  with_tool(() => {
+    write_file("map", sketch)
+    write_file("walk", routes)
     expect run_command("map walk") == CommandResult {
       stdout: """
         Exercise
@@ -307,7 +307,9 @@ test "a route that meets no contour still has a distance and a time" with scenar
        a
        a
     """
-  with_files(sketch, routes, () => {
+  with_tool(() => {
+    write_file("map", sketch)
+    write_file("walk", routes)
     expect run_command("map walk") == CommandResult {
       stdout: """
         Exercise
@@ -334,6 +336,46 @@ test "a route that meets no contour still has a distance and a time" with scenar
         Distance 0 m, steep descent 0 m, effort 0.0 km, time 0:00
 
         """,
+    }
+  })
+}
+
+fn knoll(header: Str) -> Text { "Exercise\n{header}\n .-1800-.\n |      |\n '------'\n" }
+
+test "a bad or different scale is refused at its line" with scenarios {
+  with_tool(() => {
+    write_file("map", knoll("interval: 20 m, scale: 50 m by 0 m"))
+    expect run_command("map") == refusal(
+      "map:2:1: a scale must be like `scale: 50 m by 100 m`, in whole metres from 1 to 10000"
+    )
+
+    write_file("map", knoll("interval: 20 m, scale: 50 m by 100 m"))
+    write_file("walk", "Exercise\ninterval: 20 m, scale: 100 m by 50 m\n\nAaaa\n")
+    expect run_command("map walk") == refusal(
+      "walk:2:1: an overlay may leave the scale out, but any it gives must be the sketch's"
+    )
+  })
+}
+
+test "a pace needs a scale, even if it's the usual one" with scenarios {
+  pace = each(15, 20)
+  with_tool(() => {
+    write_file("map", knoll("interval: 20 m"))
+    expect run_command("map --pace {pace}")
+      == refusal("map:2:1: --pace needs a scale, as in `interval: 20 m, scale: 50 m by 100 m`")
+  })
+}
+
+test "a pace is a whole number from 1 to 120" with scenarios {
+  with_tool(() => {
+    write_file("map", knoll("interval: 20 m, scale: 50 m by 100 m"))
+    for pace in [1, 120] {
+      expect run_command("map --pace {pace}").stdout.contains("\nPace: {pace} min per effort km\n")
+    }
+
+    for pace in ["0", "121", "-15", "7.5", "fast", "99999999999999999999", ""] {
+      outcome = run_command("map --pace {pace}")
+      expect outcome.exit_code == 2 and outcome.stdout == "" and outcome.stderr.contains("--pace")
     }
   })
 }
