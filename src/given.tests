@@ -1,6 +1,6 @@
 // Tries `--height` on the real main.
 import server/scenarios { CommandResult, run_command, write_file }
-import ./tool { refusal, with_tool }
+import ./tool { conflict_warning, refusal, with_tool }
 
 const knoll = """
   The knoll
@@ -186,6 +186,42 @@ test "a height that contradicts a label is a conflict" with scenarios {
       expect outcome.exit_code == 1 and outcome.stdout.count("unknown") == 3
       expect outcome.stdout.contains("\n 1800  3:6  ")
       expect outcome.stdout.contains("\n {value[2..]}  --height        {value[..1]}  ")
+    }
+  })
+}
+
+test "a given height that isn't whole intervals from another hill leaves both unknown"
+    with scenarios {
+  with_tool(() => {
+    write_file(
+      "map",
+      """
+        interval: 20 m
+         .-1800-.   .------.
+         |      |   |      |
+         '------'   '------'
+        """,
+    )
+    expect run_command("map --height 2=1850") == CommandResult {
+      exit_code: 1,
+      stderr: conflict_warning,
+      stdout: """
+        Contour interval: 20 m
+
+        Conflict: these labels aren't all a whole number of intervals apart.
+        Label  At        Contour  Above a multiple of 20 m by
+         1800  2:4             1                          0 m
+         1850  --height        2                         10 m
+
+        2   .-1800-.   .--?---.
+        3   |      |   |      |
+        4   '------'   '------'
+
+        Contour  At    Inside  Kind   Height  Source
+              1  2:2        -  rise  unknown  label in conflict
+              2  2:13       -  rise  unknown  given in conflict
+
+        """,
     }
   })
 }
