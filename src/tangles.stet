@@ -21,14 +21,14 @@ fn refuse_crossings(pieces: [Piece]) {
   }
 }
 
-// Returns the joins that weren't made, but that both pieces could switch to. Each is listed from
-// both its ends.
+// A rival is a join that wasn't made, but that both its pieces would accept in place of one that
+// was. Each is listed from both its ends.
 fn find_rivals(pieces: [Piece], offers: [List<Join>]) -> List<Join> {
   var rivals = List<Join>()
   for joins in offers {
     for join in joins {
       ways = [join, join.reversed()]
-      if not join.is_tenuous() and ways.all(way => pieces[way.from.piece].could_switch_to(way)) {
+      if not join.is_tenuous() and ways.all(way => pieces[way.from.piece].would_accept(way)) {
         rivals.extend(ways)
       }
     }
@@ -37,18 +37,18 @@ fn find_rivals(pieces: [Piece], offers: [List<Join>]) -> List<Join> {
   rivals
 }
 
+fn Piece.would_accept(self, offer: Join) -> Bool {
+  not @joins.has(offer) and [0, 1].any(at => @can_spare(at, offer))
+}
+
+// Whether the piece could give up this one of its two joins for the offer, without breaking a
+// straight line or making a sharp turn.
+fn Piece.can_spare(self, at: Int, offer: Join) -> Bool {
+  @joins[at].bond != :in_line and not offer.doubles_back(@joins[1 - at])
+}
+
 // Whether the two characters' ink doesn't really meet.
 fn Join.is_tenuous(self) -> Bool { @has_gap or @bond == :against_label }
-
-fn Piece.could_switch_to(self, other: Join) -> Bool {
-  not @joins.has(other) and [0, 1].any(at => @could_replace(at, other))
-}
-
-// Whether another join could replace this one of the piece's two, without breaking a straight line
-// or making a sharp turn.
-fn Piece.could_replace(self, at: Int, other: Join) -> Bool {
-  @joins[at].bond != :in_line and not other.doubles_back(@joins[1 - at])
-}
 
 // Whether two joins of one piece make a turn that's sharper than a right angle.
 fn Join.doubles_back(self, other: Join) -> Bool {
@@ -73,30 +73,53 @@ fn Piece.is_strained(self) -> Bool {
 // them. Without that, it's just a narrow neck.
 fn refuse_merged_loops(pieces: [Piece], rivals: [Join], loops: [Loop]) {
   pointed = rivals.filter(rival => rival.bond is :pointing | :pointing_diagonally | :right_angle)
+
+  // This is only for speed. Boxes that touch at their corners have many rivals but no pointed one,
+  // and the maps below would double the memory that a page of them takes.
   if pointed.is_empty() { return }
 
-  between = Map.of(rivals, rival => ((rival.from.piece, rival.to.piece), rival))
-  owners = steps_from(Set.of(rivals.map(rival => rival.from.cell)), loops)
-  for near in pointed {
-    for out in near.replaces(pieces) {
-      owner = owners.get((out.from.cell, out.to.cell)) else continue
-      for back in near.reversed().replaces(pieces) {
-        // The same loop goes out along one side of the waist, and comes back along the other.
-        if owners.get((back.to.cell, back.from.cell)) != owner { continue }
-        far = between.get((out.to.piece, back.to.piece)) else continue
-        if far.replaces(pieces).has(out.reversed())
-            and far.reversed().replaces(pieces).has(back.reversed()) {
-          fail Mistake { cell: near.from.cell, problem: :forked_line }
-        }
-      }
+  rival_between = Map.of(rivals, rival => ((rival.from.piece, rival.to.piece), rival))
+  loop_taking = steps_from(Set.of(rivals.map(rival => rival.from.cell)), loops)
+  for rival in pointed {
+    if cuts_a_waist(rival, pieces, rival_between, loop_taking) {
+      fail Mistake { cell: rival.from.cell, problem: :forked_line }
     }
   }
 }
 
-// Returns the joins of its first piece that this one could replace.
-fn Join.replaces(self, pieces: [Piece]) -> List<Join> {
-  piece = pieces[@from.piece]
-  [0, 1].filter(at => piece.could_replace(at, self)).map(at => piece.joins[at])
+// Whether this rival and a second one would cut a loop in two. At a waist, one loop goes from piece
+// a to piece b, and later comes back from c to d. The rivals, which are dotted here, would close it
+// off on either side:
+//
+//     -> a -> b ->
+//        :    :
+//     <- d <- c <-
+fn cuts_a_waist(
+  a_to_d: Join,
+  pieces: [Piece],
+  rival_between: Map<(Int, Int), Join>,
+  loop_taking: Map<(Cell, Cell), Int>,
+) -> Bool {
+  for a_to_b in displaced_by(a_to_d, pieces) {
+    outward_loop = loop_taking.get((a_to_b.from.cell, a_to_b.to.cell)) else continue
+    for d_to_c in displaced_by(a_to_d.reversed(), pieces) {
+      c_to_d = d_to_c.reversed()
+      if loop_taking.get((c_to_d.from.cell, c_to_d.to.cell)) != outward_loop { continue }
+      b_to_c = rival_between.get((a_to_b.to.piece, c_to_d.from.piece)) else continue
+      if displaced_by(b_to_c, pieces).has(a_to_b.reversed())
+          and displaced_by(b_to_c.reversed(), pieces).has(c_to_d) {
+        return true
+      }
+    }
+  }
+
+  false
+}
+
+// Returns the joins that the rival's first piece could give up for it.
+fn displaced_by(rival: Join, pieces: [Piece]) -> List<Join> {
+  piece = pieces[rival.from.piece]
+  [0, 1].filter(at => piece.can_spare(at, rival)).map(at => piece.joins[at])
 }
 
 // Returns the steps that loops take from these cells, each with the index of its loop.
