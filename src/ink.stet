@@ -95,16 +95,12 @@ fn Ink.aim(self, step: Step) -> Aim {
   if along.down * step.down + along.right * step.right == 0 { :sideways } else { :loose }
 }
 
-// Returns none if the two never join. They're in reading order, and `step` leads from the first
-// to the second.
+// Returns none if the two can't join. They're in reading order, and `step` leads from the first to
+// the second. Strokes that `are_parallel` don't join either, whatever their bond.
 pub fn bond(first: Ink, second: Ink, step: Step) -> Bond? {
-  aim = first.aim(step)
-
-  // Parallel strokes, like stacked numbers, belong to different lines on a steep slope.
-  is_parallel =
-    first is :stroke(_) and first == second and aim != :straight and not step.is_diagonal()
-  if is_parallel or (first is :digit and second is :digit) { return none }
-  found = bond_of_aims(aim, second.aim(step), step.is_diagonal()) else {
+  // Stacked numbers belong to different lines on a steep slope.
+  if first is :digit and second is :digit { return none }
+  found = bond_of_aims(first.aim(step), second.aim(step), step.is_diagonal()) else {
     // A label may have replaced the very stroke that the line turned into.
     hides_stroke = (first is :digit or second is :digit) and not step.is_diagonal()
     return if hides_stroke { :against_label } else { none }
@@ -119,22 +115,6 @@ pub fn has_gap(first: Ink, second: Ink, step: Step) -> Bool {
   step.down == 1 and (first is :high_corner or second is :low_corner)
 }
 
-// Whether a level or upright line just runs on past a parallel stroke that's diagonally next to it.
-// A character that differs from both its neighbours draws a turn instead, as a - does after two
-// rows of _.
-pub fn runs_past(page: Page, cell: Cell, other: Cell) -> Bool {
-  char = page.at(cell)
-  abreast = match char {
-    '-' | '_' => page.at(Cell { ..cell, column: other.column })
-    '|' | '(' | ')' => page.at(Cell { ..cell, line: other.line })
-    else => return false
-  }
-
-  ink_of(page.at(other)) == ink_of(char)
-    and (ink_of(abreast) == ink_of(char) or abreast.is_digit())
-    and (char == abreast or char == page.at(other))
-}
-
 table bond_of_aims(first: Aim, second: Aim, is_diagonal: Bool) -> Bond? {
   :straight           | :straight           | _     => :in_line
   :loose              | :loose              | false => :touching
@@ -144,4 +124,29 @@ table bond_of_aims(first: Aim, second: Aim, is_diagonal: Bool) -> Bond? {
   :sideways or :loose | :sideways or :loose | _     => none
   _                   | _                   | false => :right_angle
   _                   | _                   | true  => :touching_diagonally
+}
+
+// Whether a cell and its neighbour are strokes of two lines that run side by side, as on a steep
+// slope. They are if they're abreast, or if one's level or upright line runs on past the other.
+pub fn are_parallel(page: Page, cell: Cell, step: Step) -> Bool {
+  next = cell.after(step)
+  kind = ink_of(page.at(cell)) else return false
+  :stroke(along) = kind else return false
+  if ink_of(page.at(next)) != kind or kind.aim(step) == :straight { return false }
+  if not step.is_diagonal() { return true }
+  not along.is_diagonal()
+    and (runs_past(page, cell, next, along) or runs_past(page, next, cell, along))
+}
+
+// Whether the line through `cell` goes on to be abreast of `other`, which is diagonally next to it.
+// A character that differs from both its neighbours draws a turn instead, as a - does after two
+// rows of _.
+fn runs_past(page: Page, cell: Cell, other: Cell, along: Step) -> Bool {
+  char = page.at(cell)
+  is_level = along.down == 0
+  abreast = page.at(
+    if is_level { Cell { ..cell, column: other.column } } else { Cell { ..cell, line: other.line } }
+  )
+  (ink_of(abreast) == ink_of(char) or abreast.is_digit())
+    and (char == abreast or char == page.at(other))
 }

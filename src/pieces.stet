@@ -90,13 +90,14 @@ fn possible_joins(page: Page, pieces: [Piece]) -> List<List<Join>> {
     for step in forward_steps {
       next = cell.after(step)
       there = ink_at(page, next) else continue
+      if ink.are_parallel(page, cell, step) { continue }
       bond = ink.bond(here, there, step) else continue
       other = owners.get(next) else panic("all ink is in a piece")
 
-      if step.is_diagonal() {
-        // A label is joined only at its nearest digit, and parallel lines not even at their ends.
-        if pieces[piece].spans(next.column) or pieces[other].spans(cell.column) { continue }
-        if ink.runs_past(page, cell, next) or ink.runs_past(page, next, cell) { continue }
+      // A label is joined only at its nearest digit.
+      if step.is_diagonal()
+          and (pieces[piece].spans(next.column) or pieces[other].spans(cell.column)) {
+        continue
       }
 
       by_bond[Int(bond)].push(Join {
