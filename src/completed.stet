@@ -1,7 +1,7 @@
 // Redraws a sketch with its routes on top, and the missing heights written into its lines.
 import ./grid { Cell }
 import ./heights { Survey }
-import ./ink { is_in_label, is_separator }
+import ./numbers { is_clear, is_in_label }
 import ./overlay { Route }
 import ./page { Page }
 import ./sketch { Sketch, hollow_mark }
@@ -24,7 +24,7 @@ pub fn draw(sketch: Sketch, survey: Survey, routes: [Route]) -> Text {
 
   for index, drawn in sketch.loops {
     if not drawn.labels.is_empty() { continue }
-    label = if survey.heights[index] is some(metres) { label_for(metres) } else { unknown }
+    label = if survey.heights[index] is some(metres) { numbers.written(metres) } else { unknown }
     start = room_for(label, drawn.cells, page) else continue
     for right, char in label.char_list() {
       page.put(Cell { ..start, column: start.column + right }, char)
@@ -34,18 +34,13 @@ pub fn draw(sketch: Sketch, survey: Survey, routes: [Route]) -> Text {
   numbered(page)
 }
 
-// A bare minus sign would pass for part of the line.
-fn label_for(metres: Int) -> Text {
-  if metres < 0 { "[{metres}]" } else { "{metres}" }
-}
-
 // Returns where a label starts: in the loop's longest row of dashes that has room, and as near to
 // its middle as other numbers allow.
 fn room_for(label: Str, cells: [Cell], page: Page) -> Cell? {
   for row in rows_of_dashes(cells, page).sorted_by(row => -row.size) {
     spare = row.size - label.size
     if spare < 0 { break }
-    starts = row[..spare + 1].filter(start => label == unknown or is_clear(start, label.size, page))
+    starts = row[..spare + 1].filter(start => label == unknown or is_clear(page, start, label.size))
     middle = row[spare / 2].column
     if starts.min_by(start => (start.column - middle).abs()) is some(start) { return start }
   }
@@ -63,17 +58,6 @@ fn rows_of_dashes(cells: [Cell], page: Page) -> List<List<Cell>> {
 
   rows
 }
-
-// Whether a height in these cells wouldn't run into a number on either side.
-fn is_clear(start: Cell, width: Int, page: Page) -> Bool {
-  [(-1, -2), (width, width + 1)].all(((near, far)) => {
-    next = page.at(Cell { ..start, column: start.column + near })
-    beyond = page.at(Cell { ..start, column: start.column + far })
-    not is_in_number(next) and not (is_separator(next) and is_in_number(beyond))
-  })
-}
-
-fn is_in_number(char: Char) -> Bool { char is '0'..='9' | '[' | ']' }
 
 fn numbered(page: Page) -> Text {
   margin = "{page.interval_line + page.rows.size}".size

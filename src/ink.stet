@@ -1,5 +1,6 @@
 // The characters that lines are drawn with, and how firmly two neighbours hold together.
 import ./grid { Cell, Step }
+import ./numbers
 import ./page { Page }
 
 pub type Ink =
@@ -21,58 +22,11 @@ pub table ink_of(char: Char) -> Ink? {
   else              => none
 }
 
-// The apostrophe in a Swiss number such as 1'250 is part of the label, and not a corner.
+// Every character of a label counts as a digit, even a thousands mark that looks like a corner.
 pub fn ink_at(page: Page, cell: Cell) -> Ink? {
-  char = page.at(cell)
-  separates_thousands = char == '\''
-    and [-1, 1, 2, 3].all(right => page.at(Cell { ..cell, column: cell.column + right }).is_digit())
-  if separates_thousands { :digit } else { ink_of(char) }
-}
+  claim (result is some(:digit)) == numbers.is_numeral(page, cell.line, cell.column)
 
-pub fn is_in_label(page: Page, cell: Cell) -> Bool {
-  claim result == is_numeral(page, cell.line, cell.column)
-
-  ink_at(page, cell) is some(:digit)
-}
-
-// A digit, or an apostrophe that has a digit before it and three after it.
-pub spec fn is_numeral(page: Page, line: Int, column: Int) -> Bool {
-  page.typed(line, column) is '0'..='9'
-    or (page.typed(line, column) == '\''
-      and page.typed(line, column - 1) is '0'..='9'
-      and every right in 1..=3 { page.typed(line, column + right) is '0'..='9' })
-}
-
-pub spec fn starts_label(page: Page, cell: Cell) -> Bool {
-  is_numeral(page, cell.line, cell.column) and not is_numeral(page, cell.line, cell.column - 1)
-}
-
-// Between two digits, a reader takes one of these for part of the number.
-pub fn is_separator(char: Char) -> Bool { char is '\'' | ',' | '.' }
-
-// A label starts at this cell, though it reads as the rest of the number before it.
-pub spec fn starts_midway(page: Page, cell: Cell) -> Bool {
-  starts_label(page, cell)
-    and is_separator(page.typed(cell.line, cell.column - 1))
-    and is_numeral(page, cell.line, cell.column - 2)
-}
-
-// These cells hold all of one number, and nothing else.
-pub spec fn is_number(page: Page, first: Cell, width: Int) -> Bool {
-  starts_label(page, first)
-    and width >= 1
-    and not is_numeral(page, first.line, first.column + width)
-    and every column in first.column + 1..first.column + width {
-      is_numeral(page, first.line, column)
-    }
-}
-
-// The value of the digits in these cells.
-pub spec fn number_in(page: Page, first: Cell, width: Int) -> Int {
-  if width <= 0 { return 0 }
-  (before, last) =
-    (number_in(page, first, width - 1), page.typed(first.line, first.column + width - 1))
-  if last is '0'..='9' { 10 * before + Int(last) - Int('0') } else { before }
+  if numbers.is_in_label(page, cell) { :digit } else { ink_of(page.at(cell)) }
 }
 
 // The ways that two neighbours can join, firmest first.

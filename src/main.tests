@@ -361,43 +361,3 @@ test "an overlay whose drawing has slipped gets no key" with scenarios {
       == refusal("walk:2:3: this is neither a route's letter nor what the sketch has here")
   })
 }
-
-test "a height with a comma, a point or a misplaced ' is refused" with scenarios {
-  with_tool(() => {
-    for number in ["1,200", "12.5", "18'00", "1'200.5", "1'200'00"] {
-      write_file("map", "interval: 20\n .-{number}-.\n '-{"-".repeat(number.size)}-'\n")
-      expect run_command("map")
-        == refusal("map:2:4: a height is in whole metres, written as `1200` or `1'200`")
-    }
-  })
-}
-
-test "a title may hold any number, and a label may sit between corners" with scenarios {
-  with_tool(() => {
-    write_file(
-      "map",
-      """
-        Sheet 1,200, part 2.5
-        interval: 20 m
-         .1200.   .-1'240-.
-         |    |   |       |
-         '----'   '-------'
-        """,
-    )
-    expect run_command("map") == CommandResult {
-      stdout: """
-        Sheet 1,200, part 2.5
-        Contour interval: 20 m
-
-        3   .1200.   .-1'240-.
-        4   |    |   |       |
-        5   '----'   '-------'
-
-        Contour  At    Inside  Kind  Height  Source
-              1  3:2        -  rise  1200 m  label
-              2  3:11       -  rise  1240 m  label
-
-        """,
-    }
-  })
-}

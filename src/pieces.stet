@@ -41,22 +41,11 @@ fn find_pieces(page: Page) -> List<Piece> {
     if not is_in_label(page, cell) {
       pieces.push(Piece { cell })
     } else if not is_in_label(page, Cell { ..cell, column: cell.column - 1 }) {
-      pieces.push(Piece { cell, width: label_width(page, cell) })
+      pieces.push(Piece { cell, width: numbers.label_width(page, cell) })
     }
   }
 
   pieces
-}
-
-fn label_width(page: Page, first: Cell) -> Int {
-  claim result >= 1 and not is_numeral(page, first.line, first.column + result)
-  claim every column in first.column + 1..first.column + result {
-    is_numeral(page, first.line, column)
-  }
-
-  var width = 1
-  while is_in_label(page, Cell { ..first, column: first.column + width }) { width += 1 }
-  width
 }
 
 // From these four, every pair of neighbours is seen once.

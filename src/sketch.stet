@@ -1,12 +1,13 @@
 // Reads a whole sketch: its contours, their labels and its hollow marks.
-import ./grid { Cell, Step }
+import ./grid { Cell }
 import ./heights { Clue, GivenHeights, Survey }
-import ./ink { ink_of, is_in_label, starts_label }
+import ./ink { ink_of }
 import ./mistake { Mistake }
 import ./nesting { Nesting }
+import ./numbers { Label, starts_label }
 import ./page { Page }
 import ./terrain { Outline, Terrain }
-import ./tracing { Label, Loop }
+import ./tracing { Loop }
 
 // A contour has the same index in `loops`, `nesting` and `terrain`.
 pub type Sketch {
@@ -21,7 +22,7 @@ pub type Sketch {
   }
   claim every found in @loops { tracing.runs_through(@page, found.cells, found.labels) }
   // What reads as one number is never taken for two labels.
-  claim every cell: Cell { not ink.starts_midway(@page, cell) }
+  claim every cell: Cell { not numbers.starts_midway(@page, cell) }
 
 pub const hollow_mark: Char = 'v'
 
@@ -30,7 +31,7 @@ pub fn Sketch.read(page: Page) -> Sketch {
 
   strays = page.cells_where(char => char != ' ' and char != hollow_mark and ink_of(char) is none)
   if strays.first() is some(cell) { fail Mistake { cell, problem: :stray_character } }
-  refuse_broken_numbers(page)
+  numbers.refuse_broken_numbers(page)
 
   loops = tracing.find_loops(page)
   nesting = Nesting.of(loops.map(found => found.cells))
@@ -42,23 +43,6 @@ pub fn Sketch.read(page: Page) -> Sketch {
   }
 
   Sketch { page, loops, nesting, terrain: Terrain.of(outlines) }
-}
-
-// A separator between two digits has to be a thousands mark.
-fn refuse_broken_numbers(page: Page) {
-  claim if succeeds {
-    every cell: Cell { not ink.starts_midway(page, cell) }
-  }
-
-  (left, right) = (Step { down: 0, right: -1 }, Step { down: 0, right: 1 })
-  var cell = page.cells_where(ink.is_separator).first_where(mark => {
-    page.at(mark.after(left)).is_digit()
-      and page.at(mark.after(right)).is_digit()
-      and not is_in_label(page, mark)
-  }) else return
-
-  while is_in_label(page, cell.after(left)) { cell = cell.after(left) }
-  fail Mistake { cell, problem: :broken_number }
 }
 
 // A group's heights are all unknown, or else are as far apart as its contours' levels say.

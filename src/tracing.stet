@@ -7,12 +7,10 @@
 part pieces, tangles, piece_rules
 
 import ./grid { Cell, Step }
-import ./ink { Bond, ink_at, ink_of, is_in_label, is_number, is_numeral, number_in, starts_label }
+import ./ink { Bond, ink_at, ink_of }
 import ./mistake { Mistake }
+import ./numbers { Label, is_in_label, is_number, is_numeral, number_in, starts_label }
 import ./page { Page }
-
-// A height that's typed into a line, in metres.
-pub data Label { cell: Cell, height: u32 }
 
 pub data Loop {
   cells: List<Cell>,  // Each is next to the one before it, and the first is next to the last.
@@ -112,25 +110,13 @@ fn follow(page: Page, pieces: [Piece], start: Int, edit is_traced: [Bool]) -> Lo
       cells.push(cell)
     }
 
-    if is_in_label(page, piece.cell) { labels.push(read_label(page, piece)) }
+    if is_in_label(page, piece.cell) {
+      labels.push(numbers.read_label(page, piece.cell, piece.width))
+    }
+
     arrival = departure
   }
 
   labels.sort_by(label => label.cell)
   Loop { cells, labels }
-}
-
-fn read_label(page: Page, piece: Piece) -> Label {
-  claim if succeeds {
-    result.cell == piece.cell and result.height == number_in(page, piece.cell, piece.width)
-  }
-
-  var height: u32 = 0
-  for cell in piece.cells() {
-    digit = page.at(cell).to_digit(10) else continue
-    height = u32.of(10 * Int(height) + digit)
-      else fail Mistake { cell: piece.cell, problem: :label_too_large }
-  }
-
-  Label { cell: piece.cell, height }
 }

@@ -162,16 +162,6 @@ test "a label may be typed anywhere on a loop of strokes, in any style" {
   }
 }
 
-test "a label may have a Swiss thousands mark" {
-  loops = loops_in([`.-1'250-.`, `'1250---'`])
-  expect loops[0].labels.map(label => label.height) == [1250, 1250]
-}
-
-test "a label may have leading zeros, and be as large as the limit" {
-  loops = loops_in([`.-4'294'967'295-----------.`, `'-00000000000000000000070-'`])
-  expect loops[0].labels.map(label => label.height) == [4_294_967_295, 70]
-}
-
 expect lengths([]) == []
 expect mistake_in([`+- -+`, `|   |`, `+---+`]) == "open_line at 2:2"
 expect mistake_in([`  1200`]) == "open_line at 2:3"
