@@ -1,5 +1,5 @@
 import random
-import ./drawings { page_of, sketch_of }
+import ./drawings { page_of, sketch_of, without_margin }
 import ./landscape { Landscape }
 
 test "heights go where there's room, and a route never hides a label" {
@@ -31,13 +31,6 @@ test "a hollow mark shows through a route, even at its start" {
   expect draw(sketch, sketch.survey(), routes).lines()[1] == expected
 }
 
-// Reads a completed sketch back, without the numbers of its lines.
-fn read_back(text: Str) -> Page {
-  lines = text.lines()
-  margin = "{lines.size + 1}  ".size
-  page_of(lines.map(line => line[min(margin, line.size)..]))
-}
-
 test "every hollow mark and label stays in its place, whatever routes cover it" (seed: u32) {
   var rng = random.new(seed)
   land = Landscape.new(edit rng)
@@ -56,7 +49,7 @@ test "every hollow mark and label stays in its place, whatever routes cover it" 
     Route { name: 'A', cells }
   })
 
-  shown = read_back(draw(sketch, sketch.survey(), routes))
+  shown = page_of(without_margin(draw(sketch, sketch.survey(), routes)))
   expect shown.cells_where(char => char == 'v') == marks
   expect kept.all(cell => shown.at(cell) == sketch.page.at(cell))
 }
@@ -64,14 +57,14 @@ test "every hollow mark and label stays in its place, whatever routes cover it" 
 test "a height is left out, rather than run into a label" {
   rows = [` .--------.`, ` |  .-.   |`, ` | /   \  |`, ` | '---'900`, ` |        |`, ` '--------'`]
   sketch = sketch_of(rows)
-  expect draw(sketch, sketch.survey(), []).lines().map(line => line[3..]) == rows
+  expect without_margin(draw(sketch, sketch.survey(), [])) == rows
 }
 
 const non_digits = ascii_set_where(char => not char.is_digit())
 
-// Returns the numbers that a reader sees in a completed sketch of up to eight rows.
+// Returns the numbers that a reader sees in a completed sketch.
 fn numbers_in(text: Str) -> List<Text> {
-  drawing = text.lines().map(line => line[3..]).join(" ")
+  drawing = without_margin(text).join(" ")
   joined = drawing.replace("'", "").replace(",", "").replace(".", "")
   joined.split_in(non_digits).filter(word => word != "").map(word => "{word}").sorted()
 }

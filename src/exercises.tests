@@ -1,5 +1,6 @@
 // Sets exercises on made-up landscapes, and compares the printed key with the land itself.
 import random
+import ./drawings { without_margin }
 import ./effort { Pace }
 import ./grid { Cell }
 import ./heights { GivenHeights }
@@ -211,7 +212,7 @@ test "a completed sketch can be read again, and has the land's heights on its li
   exercise = Exercise.new(edit rng)
   if exercise.chart.outlines.is_empty() { return }
 
-  rows = exercise.sections(" 2\n")[0].lines().map(line => line.slice(4, line.size) else "")
+  rows = without_margin(exercise.sections(" 2\n")[0])
   again = Sketch.read(Page.read("interval: 1\n" + rows.join("\n").replace("?", "-")))
   expect again.loops.size == exercise.chart.outlines.size
   for at, outline in exercise.chart.outlines {
