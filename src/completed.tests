@@ -1,5 +1,6 @@
 import random
 import ./drawings { page_of, sketch_of, without_margin }
+import ./exercises { Exercise }
 import ./landscape { Landscape }
 
 test "heights go where there's room, and a route never hides a label" {
@@ -97,4 +98,23 @@ test "a negative height keeps clear of a label too, but a ? needn't" {
 
   conflicting = sketch_of([`+-7-+`, `|.-.5`, `|| ||`, `|'-'|`, `+---+`])
   expect draw(conflicting, conflicting.survey(), []).lines()[1] == "3  |.?.5"
+}
+
+test "a completed sketch can be read again, and has the land's heights on its lines" (seed: u32) {
+  var rng = random.new(seed)
+  exercise = Exercise.new(edit rng)
+  if exercise.chart.outlines.is_empty() { return }
+
+  rows = without_margin(exercise.sections(" 2\n")[0])
+  again = Sketch.read(Page.read("interval: 1\n" + rows.join("\n").replace("?", "-")))
+  expect again.loops.size == exercise.chart.outlines.size
+  for at, outline in exercise.chart.outlines {
+    drawn = again.loops[at]
+    expect drawn.labels.all(label => "{label.height} m" == exercise.height(outline.line))
+    has_room = drawn.cells.any(cell => {
+      [0, 1, 2].all(right => again.page.at(Cell { ..cell, column: cell.column + right }) == '-')
+    })
+
+    if has_room and exercise.is_known(outline.line) { expect not drawn.labels.is_empty() }
+  }
 }

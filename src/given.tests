@@ -1,6 +1,14 @@
-// Tries `--height` on the real main.
+// Tries `--height` on the real main, and then on made-up land.
+import random
 import server/scenarios { CommandResult, run_command, write_file }
+import ./contour_model
+import ./exercises { Exercise, both_ways, make_scale }
+import ./landscape
+import ./march_model
+import ./overlay { Route }
+import ./route_model
 import ./tool { conflict_warning, refusal, with_tool }
+import ./trails
 
 const knoll = """
   The knoll
@@ -265,4 +273,44 @@ test "a contour that the sketch doesn't have, or that's named twice, is refused"
         == refusal("--height names contour 3 twice")
     }
   })
+}
+
+test "given heights settle the land's own heights, climb, slopes and times, both ways" (seed: u32) {
+  var rng = random.new(seed)
+  scale = make_scale(edit rng)
+  var exercise = Exercise.new(edit rng)
+  if rng.chance(0.3) { exercise.mislabel(edit rng) }
+  exercise.give_heights(edit rng)
+  expect exercise.printed("Contour  ") == [contour_model.contour_table(exercise)]
+
+  routes = both_ways(trails.make_routes(3, landscape.extent, edit rng))
+  expect exercise.printed("Route", routes)
+    == routes.map(route => route_model.plain_key(exercise, route))
+  exercise.scale = scale
+  expect exercise.printed("Route", routes)
+    == routes.map(route => march_model.timed_key(exercise, route, scale))
+}
+
+// Returns each row that meets a line, without its height, slope and time. It needs a scale.
+fn Exercise.lines_met(self, routes: [Route]) -> List<Text> {
+  rows = @printed("Route", routes).flat_map(lines => lines.filter(line => line[0].is_digit()))
+  rows.map(row => {
+    words = row.words().list()
+    climb = words.size - 6
+    height = climb - (if words[climb - 1] == "unknown" { 1 } else { 2 })
+    "{words[..height]} {words[climb..climb + 4]}"
+  })
+}
+
+test "no given height, however wrong, changes a line met, its climb or its distance" (seed: u32) {
+  var rng = random.new(seed)
+  scale = make_scale(edit rng)
+  var exercise = Exercise { ..Exercise.new(edit rng), scale }
+  routes = trails.make_routes(3, landscape.extent, edit rng)
+  before = exercise.lines_met(routes)
+  for at in 0..exercise.chart.outlines.size {
+    if rng.chance(0.3) { exercise.given[at] = u32(rng.between(0, 4_294_967_295)) }
+  }
+
+  expect exercise.lines_met(routes) == before
 }

@@ -2,7 +2,9 @@
 // contours, and expects the key to recover the land.
 import random
 import ./blocks { make_land, patches, side }
+import ./contour_model
 import ./drawings { page_of, sketch_of }
+import ./exercises { Exercise }
 
 // Returns the drawing, and the blocks on either side of its labels. A block takes 2 lines of 4.
 fn draw_land(land: [Int], flats: [Int], edit rng: random.Rng) -> (List<Text>, List<Int>) {
@@ -57,6 +59,22 @@ test "the key for made-up land gives that land's heights and climb" (seed: u32) 
     expect crossings == expected and not text.contains("Conflict")
     expect text.contains("Ascent {climb} m, descent {climb} m")
   }
+}
+
+test "the contour table of a landscape gives its nesting and heights" (seed: u32) {
+  var rng = random.new(seed)
+  exercise = Exercise.new(edit rng)
+  expect exercise.printed("Contour  ") == [contour_model.contour_table(exercise)]
+  expect exercise.printed("Conflict") == []
+}
+
+test "a wrong label puts all of its group's labels in one conflict, and no others" (seed: u32) {
+  var rng = random.new(seed)
+  var exercise = Exercise.new(edit rng)
+  exercise.mislabel(edit rng)
+  expect exercise.printed("Contour  ") == [contour_model.contour_table(exercise)]
+  expect exercise.printed("Conflict").map(lines => lines[2..].sorted()).sorted()
+    == contour_model.conflicts(exercise)
 }
 
 test "the key says which heights were given, even in a conflict" {

@@ -1,6 +1,11 @@
+import random
 import ./drawings { page_of, range, sketch_of }
-import ./overlay
+import ./exercises { Exercise, make_scale }
+import ./landscape
+import ./march_model { metres_along, runs_in }
+import ./overlay { Route }
 import ./sketch { Sketch }
+import ./trails
 
 fn picture(land: Sketch, overlay_rows: [Str], scale: Scale? = none) -> Text {
   routes = overlay.read_routes(page_of(overlay_rows), land.page)
@@ -90,4 +95,56 @@ test "lines that share a column still show their ridge" {
 
 test "numbers on the axis never run together" {
   expect axis(0, 31, 0, 50_000_000).lines()[1] == "  0         500000000 1000000000"
+}
+
+test "a profile is at a line's height at each step that's on that line" (seed: u32) {
+  var rng = random.new(seed)
+  exercise = Exercise.new(edit rng)
+  for whole in trails.make_routes(3, landscape.extent, edit rng) {
+    // Up to here the profile is in one piece, and isn't scaled down.
+    path = exercise.underfoot(whole.cells.first_items(80))
+    end = path.find_where(line => line.is_line() and not exercise.is_known(line)) else path.size
+    cells = whole.cells[..end.ceil_div(4)]
+    if cells.is_empty() { continue }
+
+    profiles = exercise.sections("Profile", [Route { name: whole.name, cells }])
+    for step in 0..cells.size {
+      if not path[4 * step].is_line() { continue }
+      axis = "{exercise.land.height_of(path[4 * step])} |"
+      expect profiles.size == 1
+      expect profiles[0].lines().any(row => {
+        row.starts_with(axis) and row.get(axis.size + step) is some('/' | '\\' | '-' | '^' | 'v')
+      })
+    }
+  }
+}
+
+test "with a scale, a profile shows each line in the column for its distance" (seed: u32) {
+  var rng = random.new(seed)
+  scale = make_scale(edit rng)
+  exercise = Exercise { ..Exercise.new(edit rng), scale }
+  for whole in trails.make_routes(3, landscape.extent, edit rng) {
+    // Up to here the profile is in one piece.
+    path = exercise.underfoot(whole.cells)
+    end = path.find_where(line => line.is_line() and not exercise.is_known(line)) else path.size
+    cells = whole.cells[..end.ceil_div(4)]
+    if cells.is_empty() { continue }
+
+    nearest = metres_along(cells, scale).map(metres => {
+      (metres / F64(scale.across) - 0.5).ceil().to_int() else panic("a distance is finite")
+    })
+
+    steps_per_column = nearest[nearest.size - 1] / 80 + 1
+    profiles = exercise.sections("Profile", [Route { name: whole.name, cells }])
+    for (first, _) in runs_in(path[..nearest.size]) {
+      axis = "{exercise.land.height_of(path[first])} |"
+      column = axis.size + nearest[first] / steps_per_column
+      expect profiles.size == 1
+      rows = profiles[0].lines().filter(row => row.contains("|"))
+      expect rows.all(row => row.size <= axis.size + 80)
+      expect rows.any(row => {
+        row.starts_with(axis) and row.get(column) is some('/' | '\\' | '-' | '^' | 'v')
+      })
+    }
+  }
 }

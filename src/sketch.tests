@@ -1,4 +1,6 @@
+import random
 import ./drawings { sketch_of }
+import ./exercises { Exercise }
 
 test "a mark makes a hollow of only the innermost loop around it" {
   contours = sketch_of([
@@ -33,4 +35,15 @@ test "a scribble is refused, or has each of its characters in one loop" (picks: 
   sketch = sketch_of(rows.map(row => row[..])) catch _ { return }
   traced = sketch.loops.flat_map(found => found.cells).sorted()
   expect traced == sketch.page.cells_where(char => char != ' ')
+}
+
+test "a landscape with a gap in a line is refused, beside the gap" (seed: u32) {
+  var rng = random.new(seed)
+  var chart = Exercise.new(edit rng).chart
+  lines = Page.read(chart.text(10)).cells_where(char => char is '-' | '|' | '/' | '\\')
+  gap = rng.choice(lines) else return
+  chart.type_over(gap, " ")
+  expect Sketch.read(Page.read(chart.text(10))) fails mistake
+    and (mistake.cell.line - gap.line).abs() <= 1
+    and (mistake.cell.column - gap.column).abs() <= 3  // A label is named by its first digit.
 }
