@@ -97,24 +97,33 @@ test "numbers on the axis never run together" {
   expect axis(0, 31, 0, 50_000_000).lines()[1] == "  0         500000000 1000000000"
 }
 
+// Makes up routes, and stops each before a line of unknown height, so that it has one profile.
+fn Exercise.known_routes(self, edit rng: random.Rng) -> List<Route> {
+  trails.make_routes(3, landscape.extent, edit rng).filter_map(route => {
+    path = @underfoot(route.cells)
+    end = path.find_where(line => line.is_line() and not @is_known(line)) else path.size
+    if end == 0 { none } else { Route { ..route, cells: route.cells[..end.ceil_div(4)] } }
+  })
+}
+
+// Whether a profile has a line in this column, in the row that starts with `label`.
+fn shows_line(profile: Str, label: Str, column: Int) -> Bool {
+  profile.lines().any(row => {
+    row.starts_with(label) and row.get(label.size + column) is some('/' | '\\' | '-' | '^' | 'v')
+  })
+}
+
 test "a profile is at a line's height at each step that's on that line" (seed: u32) {
   var rng = random.new(seed)
   exercise = Exercise.new(edit rng)
-  for whole in trails.make_routes(3, landscape.extent, edit rng) {
-    // Up to here the profile is in one piece, and isn't scaled down.
-    path = exercise.underfoot(whole.cells.first_items(80))
-    end = path.find_where(line => line.is_line() and not exercise.is_known(line)) else path.size
-    cells = whole.cells[..end.ceil_div(4)]
-    if cells.is_empty() { continue }
-
-    profiles = exercise.sections("Profile", [Route { name: whole.name, cells }])
-    for step in 0..cells.size {
+  for whole in exercise.known_routes(edit rng) {
+    // Up to here the profile isn't scaled down.
+    route = Route { ..whole, cells: whole.cells.first_items(80) }
+    (path, profiles) = (exercise.underfoot(route.cells), exercise.sections("Profile", [route]))
+    for step in 0..route.cells.size {
       if not path[4 * step].is_line() { continue }
-      axis = "{exercise.land.height_of(path[4 * step])} |"
       expect profiles.size == 1
-      expect profiles[0].lines().any(row => {
-        row.starts_with(axis) and row.get(axis.size + step) is some('/' | '\\' | '-' | '^' | 'v')
-      })
+      expect shows_line(profiles[0], "{exercise.land.height_of(path[4 * step])} |", step)
     }
   }
 }
@@ -123,28 +132,18 @@ test "with a scale, a profile shows each line in the column for its distance" (s
   var rng = random.new(seed)
   scale = make_scale(edit rng)
   exercise = Exercise { ..Exercise.new(edit rng), scale }
-  for whole in trails.make_routes(3, landscape.extent, edit rng) {
-    // Up to here the profile is in one piece.
-    path = exercise.underfoot(whole.cells)
-    end = path.find_where(line => line.is_line() and not exercise.is_known(line)) else path.size
-    cells = whole.cells[..end.ceil_div(4)]
-    if cells.is_empty() { continue }
-
-    nearest = metres_along(cells, scale).map(metres => {
+  for route in exercise.known_routes(edit rng) {
+    nearest = metres_along(route.cells, scale).map(metres => {
       (metres / F64(scale.across) - 0.5).ceil().to_int() else panic("a distance is finite")
     })
 
     steps_per_column = nearest[nearest.size - 1] / 80 + 1
-    profiles = exercise.sections("Profile", [Route { name: whole.name, cells }])
-    for (first, _) in runs_in(path[..nearest.size]) {
-      axis = "{exercise.land.height_of(path[first])} |"
-      column = axis.size + nearest[first] / steps_per_column
+    (path, profiles) = (exercise.underfoot(route.cells), exercise.sections("Profile", [route]))
+    for (first, _) in runs_in(path) {
+      label = "{exercise.land.height_of(path[first])} |"
       expect profiles.size == 1
-      rows = profiles[0].lines().filter(row => row.contains("|"))
-      expect rows.all(row => row.size <= axis.size + 80)
-      expect rows.any(row => {
-        row.starts_with(axis) and row.get(column) is some('/' | '\\' | '-' | '^' | 'v')
-      })
+      expect profiles[0].lines().all(row => not row.contains("|") or row.size <= label.size + 80)
+      expect shows_line(profiles[0], label, nearest[first] / steps_per_column)
     }
   }
 }
