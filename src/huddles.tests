@@ -2,29 +2,9 @@
 import random
 import ./drawings { page_of }
 import ./grid { Cell, Step }
-import ./landscape { Chart, compass, origin }
-import ./page { Page }
+import ./landscape { Chart, are_touching, origin }
+import ./rings { Ring, Style, draw, extent, traced }
 import ./tracing
-
-const extent = 32
-
-// A box whose corners may be cut off. The cuts are in cells, clockwise from the top right.
-type Ring { top_left: Cell, height: Int, width: Int, cuts: List<Int> }
-
-// Returns none if the cuts leave no room for one of the sides.
-fn Ring.cells(self) -> List<Cell>? {
-  var cells = List<Cell>(), cell = @top_left.after(Step { down: 0, right: @cuts[3] })
-  for side in 0..4 {
-    length = (if side % 2 == 0 { @width } else { @height }) - @cuts[(side + 3) % 4] - @cuts[side]
-    if length < 0 or (length == 0 and min(@cuts[(side + 3) % 4], @cuts[side]) == 0) { return none }
-    for at in 0..length + @cuts[side] {
-      cells.push(cell)
-      cell = cell.after(compass[if at < length { 2 * side } else { 2 * side + 1 }])
-    }
-  }
-
-  cells
-}
 
 // Most rings lie just inside the one before, and the rest may be anywhere.
 fn make_ring(before: Ring?, edit rng: random.Rng) -> Ring {
@@ -59,44 +39,8 @@ fn make_loops(edit rng: random.Rng) -> List<List<Cell>> {
   loops
 }
 
-type Style = boxed | dotted | rounded
-
-// The character for a line that leaves its cell in these two directions of the compass.
-table symbol(first: Int, second: Int, style: Style) -> u8 {
-  0          | 4     | _        => '-'
-  1          | 5     | _        => '\\'
-  2          | 6     | _        => '|'
-  3          | 7     | _        => '/'
-  _          | _     | :boxed   => '+'
-  _          | 1..=4 | _        => '.'
-  0 or 4..=7 | _     | _        => '\''
-  _          | _     | :dotted  => '+'
-  1          | 7     | :rounded => '('
-  3          | 5     | :rounded => ')'
-  _          | _     | :rounded => '|'
-}
-
-fn draw(loops: [List<Cell>], style: Style) -> Chart {
-  var chart = Chart.blank(extent)
-  for cells in loops {
-    for at, cell in cells {
-      beside = [cells[(at - 1).floor_mod(cells.size)], cells[(at + 1) % cells.size]]
-      ways = [0, 1, 2, 3, 4, 5, 6, 7].filter(way => beside.has(cell.after(compass[way])))
-      chart.type_over(cell, [symbol(ways[0], ways[1], style)])
-    }
-  }
-
-  chart
-}
-
-fn are_touching(first: [Cell], second: [Cell]) -> Bool {
-  first.any(cell => compass.any(step => second.has(cell.after(step))))
-}
-
-// Returns the cells of each loop that's found, or none if the drawing is refused.
-fn traced(chart: Chart) -> List<List<Cell>>? {
-  loops = tracing.find_loops(Page.read(chart.text(10))) catch _ { return none }
-  loops.map(found => found.cells.sorted()).sorted()
+fn loops_touch(first: [Cell], second: [Cell]) -> Bool {
+  first.any(a => second.any(b => are_touching(a, b)))
 }
 
 test "loops that touch are traced as they were drawn, or else are refused" (seed: u32) {
@@ -112,7 +56,7 @@ test "loops with a space between them are traced as they were drawn" (seed: u32)
   var rng = random.new(seed), loops = List<List<Cell>>()
   for cells in make_loops(edit rng) {
     // A ring around a single cell can have corners that tie with one another, and a tie is refused.
-    if cells.size > 6 and not loops.any(other => are_touching(cells, other)) { loops.push(cells) }
+    if cells.size > 6 and not loops.any(other => loops_touch(cells, other)) { loops.push(cells) }
   }
 
   expect traced(draw(loops, each(Style.all))) == loops.map(cells => cells.sorted()).sorted()
@@ -148,7 +92,7 @@ test "two hills are traced as they were drawn, or else are refused, wherever the
   for down in 0..=5 {
     for right in -9..=9 {
       loops = [moved(pair[0], middle), moved(pair[1], middle.after(Step { down, right }))]
-      if not are_apart(loops[0], loops[1]) or not are_touching(loops[0], loops[1]) { continue }
+      if not are_apart(loops[0], loops[1]) or not loops_touch(loops[0], loops[1]) { continue }
 
       var chart = Chart.blank(extent)
       for which, cells in loops {
@@ -159,37 +103,4 @@ test "two hills are traced as they were drawn, or else are refused, wherever the
       expect found == loops.sorted()
     }
   }
-}
-
-test "a hill that runs off any edge of the sketch is refused at one of its loose ends" (seed: u32) {
-  var rng = random.new(seed)
-  outward = compass[each(0, 2, 4, 6)]
-  loops = List.filled_by(rng.between(2, 4), inset => {
-    (top_left, size) = (origin.after(Step { down: inset, right: inset }), 20 - 2 * inset)
-    Ring { top_left, height: size, width: size, cuts: [0, 0, 0, 0] }.cells()
-      else panic("a square has room for its sides")
-  })
-
-  var chart = draw(loops, Style.all[rng.below(3)])
-  expect traced(chart) == loops.map(cells => cells.sorted())
-
-  // Each side of each ring stops near the middle of the hill, so the edge is ragged.
-  var ends = List<Cell>()
-  for cells in loops {
-    stops = [rng.below(3), rng.below(3)]
-    for cell in cells {
-      (down, right) = (cell.line - origin.line - 10, cell.column - origin.column - 10)
-      along = down * outward.down + right * outward.right
-      stop = stops[if down * outward.right + right * outward.down < 0 { 0 } else { 1 }]
-      if along == stop { ends.push(cell) }
-      if along > stop { chart.type_over(cell, " ") }
-    }
-  }
-
-  _ = tracing.find_loops(Page.read(chart.text(10))) catch e {
-    expect e.problem == :open_line and ends.has(e.cell)
-    return
-  }
-
-  panic("open lines were read as a loop")
 }

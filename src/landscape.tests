@@ -22,6 +22,11 @@ pub const compass = [
   Step { down: -1, right: 1 },
 ]
 
+// Whether two cells are the same, or share an edge or a corner.
+pub fn are_touching(a: Cell, b: Cell) -> Bool {
+  (a.line - b.line).abs() <= 1 and (a.column - b.column).abs() <= 1
+}
+
 // A small move, in sixteenths of a cell, that's just clockwise of each direction of the compass.
 const nudges = [(1, 2), (2, 1), (2, -1), (1, -2), (-1, -2), (-2, -1), (-2, 1), (-1, 2)]
 

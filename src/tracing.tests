@@ -1,4 +1,7 @@
+import random
 import ./drawings { page_of }
+import ./landscape { compass, origin }
+import ./rings { Ring, Style }
 
 fn loops_in(rows: [Str]) -> List<Loop> { find_loops(page_of(rows)) }
 fn lengths(rows: [Str]) -> List<Int> { loops_in(rows).map(found => found.cells.size) }
@@ -103,6 +106,39 @@ test "lines that run off the sketch aren't joined into a loop" {
   ]) == "open_line at 2:15"
   expect mistake_in([`.-----1800-`, `| .-------`, `| '-------`, `'-----1800-`])
     == "open_line at 2:11"
+}
+
+test "a hill that runs off any edge of the sketch is refused at one of its loose ends" (seed: u32) {
+  var rng = random.new(seed)
+  outward = compass[each(0, 2, 4, 6)]
+  loops = List.filled_by(rng.between(2, 4), inset => {
+    (top_left, size) = (origin.after(Step { down: inset, right: inset }), 20 - 2 * inset)
+    Ring { top_left, height: size, width: size, cuts: [0, 0, 0, 0] }.cells()
+      else panic("a square has room for its sides")
+  })
+
+  var chart = rings.draw(loops, Style.all[rng.below(3)])
+  expect rings.traced(chart) == loops.map(cells => cells.sorted())
+
+  // Each side of each ring stops near the middle of the hill, so the edge is ragged.
+  var ends = List<Cell>()
+  for cells in loops {
+    stops = [rng.below(3), rng.below(3)]
+    for cell in cells {
+      (down, right) = (cell.line - origin.line - 10, cell.column - origin.column - 10)
+      along = down * outward.down + right * outward.right
+      stop = stops[if down * outward.right + right * outward.down < 0 { 0 } else { 1 }]
+      if along == stop { ends.push(cell) }
+      if along > stop { chart.type_over(cell, " ") }
+    }
+  }
+
+  _ = find_loops(Page.read(chart.text(10))) catch e {
+    expect e.problem == :open_line and ends.has(e.cell)
+    return
+  }
+
+  panic("open lines were read as a loop")
 }
 
 test "a label is part of its line, whichever way that runs" {

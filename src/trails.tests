@@ -1,7 +1,7 @@
 // Makes up routes that bend and cross, and types them on overlays by the rules in README.md.
 import random
 import ./grid { Cell, Step }
-import ./landscape { Chart, compass, origin }
+import ./landscape { Chart, are_touching, compass, origin }
 import ./overlay { Route }
 
 // The routes stay in a square of this many cells.
@@ -34,10 +34,6 @@ fn wander(extent: Int, edit rng: random.Rng, is_too_near: fn(Cell, Cell) -> Bool
   }
 
   cells
-}
-
-fn are_touching(a: Cell, b: Cell) -> Bool {
-  (a.line - b.line).abs() <= 1 and (a.column - b.column).abs() <= 1
 }
 
 // Two cells with just one between them may touch, as they do at a corner.
