@@ -1,5 +1,6 @@
 // Lists what a route meets, in order.
 import ./page { Interval }
+import ./units { HalfIntervals, HalfMetres, Metres }
 import ./walk { Line, Spot }
 
 pub table Action | words: Str {
@@ -12,7 +13,7 @@ pub table Action | words: Str {
 }
 
 // An unbroken run of spots on one contour, from `first` to `last` inclusive.
-pub data Meeting { first: Int, last: Int, line: Line, action: Action, halves: Int }
+pub data Meeting { first: Int, last: Int, line: Line, action: Action, halves: HalfIntervals }
 
 // The meeting covers a whole run on its line, and rises from the ground before to the ground after.
 pub spec fn Meeting.is_run_in(self, spots: [Spot]) -> Bool {
@@ -90,12 +91,12 @@ table action_of(is_start: Bool, is_end: Bool, sign: Int) -> Action {
   _     | _     | _  => :touch
 }
 
-// What the meeting adds to the route's height, in half metres.
-pub fn Meeting.rise(self, interval: Interval) -> Int { @halves * interval }
+// What the meeting adds to the route's height.
+pub fn Meeting.rise(self, interval: Interval) -> HalfMetres { @halves * interval }
 
 // Returns how many metres the ground rises unseen between one line and the next that a route meets,
 // or none if that's unknown. Only the open ground between two groups can do so.
-pub fn unseen_rise(from: Line, to: Line) -> Int? {
+pub fn unseen_rise(from: Line, to: Line) -> Metres? {
   if from.group == to.group { return 0 }
   (try to.datum) - (try from.datum)
 }

@@ -1,5 +1,6 @@
 // The Swiss rule of effort kilometres.
 import ./rounding { is_rounded, rounded }
+import ./units { HalfMetres, QuarterMetres, halves_per_metre, quarters_per_metre }
 
 // In minutes per effort kilometre.
 pub type Pace = Int where 1 <= it <= 120
@@ -8,9 +9,9 @@ pub const default_pace: Pace = 15
 
 // What it takes to walk a route, or the first part of one.
 pub data Effort {
-  distance: Int = 0,         // In quarter metres.
-  ascent: Int = 0,           // In half metres.
-  steep_descent: Int = 0,    // In half metres.
+  distance: QuarterMetres = 0,
+  ascent: HalfMetres = 0,
+  steep_descent: HalfMetres = 0,
   is_minimum: Bool = false,  // Whether it leaves out open ground of unknown climb.
 }
 
@@ -18,15 +19,19 @@ pub data Effort {
 const parts_per_km = 12_000
 
 fn Effort.parts(self) -> i128 {
-  i128(@distance) * (parts_per_km / (4 * 1000))
-    + i128(@ascent) * (parts_per_km / (2 * 100))
-    + i128(@steep_descent) * (parts_per_km / (2 * 150))
+  i128(@distance) * (parts_per_km / (quarters_per_metre * 1000))
+    + i128(@ascent) * (parts_per_km / (halves_per_metre * 100))
+    + i128(@steep_descent) * (parts_per_km / (halves_per_metre * 150))
 }
 
 // `whole` is this many times the effort in kilometres, rounded once.
 spec fn Effort.rounds_to(self, whole: Int, times: Int) -> Bool {
-  quarters = @distance * 100 * 150 + 2 * @ascent * 1000 * 150 + 2 * @steep_descent * 1000 * 100
-  is_rounded(whole, quarters * times, 4 * 1000 * 100 * 150)
+  // Each of these is one kilometre of effort.
+  flat = units.in_quarter_metres(1000)
+  (up, down) = (units.in_half_metres(100), units.in_half_metres(150))
+
+  numerator = @distance * up * down + @ascent * flat * down + @steep_descent * flat * up
+  is_rounded(whole, numerator * times, flat * up * down)
 }
 
 pub fn Effort.tenths_of_km(self) -> i128 {

@@ -1,6 +1,7 @@
 // How the key writes its numbers.
+import ./units { HalfMetres, Metres, QuarterMetres, halves_per_metre, quarters_per_metre }
 
-pub fn height_text(height: Int?) -> Text {
+pub fn height_text(height: Metres?) -> Text {
   if height is some(metres) { "{metres} m" } else { "unknown" }
 }
 
@@ -10,13 +11,15 @@ pub fn half_of(halves: Int) -> Text {
   if halves % 2 == 0 { "{halves / 2}" } else { "{halves / 2}.5" }
 }
 
-pub fn rise_text(half_metres: Int) -> Text {
-  sign = if half_metres > 0 { "+" } else if half_metres < 0 { "-" } else { "" }
-  "{sign}{half_of(half_metres.abs())} m"
+pub fn rise_text(rise: HalfMetres) -> Text {
+  sign = if rise > 0 { "+" } else if rise < 0 { "-" } else { "" }
+  "{sign}{half_of(rise.abs())} m"
 }
 
 // A route only reaches a line at a whole or a half step, so no quarter is left over.
-pub fn distance_text(quarter_metres: Int) -> Text { "{half_of(quarter_metres / 2)} m" }
+pub fn distance_text(distance: QuarterMetres) -> Text {
+  "{half_of(distance / (quarters_per_metre / halves_per_metre))} m"
+}
 
 pub fn percent_text(percent: i128) -> Text {
   if percent > 0 { "+{percent}%" } else { "{percent}%" }

@@ -3,12 +3,13 @@ part logbook_sums
 
 import ./crossings { Meeting, are_the_runs, unseen_rise }
 import ./page { Interval }
+import ./units { HalfIntervals, HalfMetres, Metres, halves_per_metre, in_half_metres }
 import ./walk { Climb, Spot, Way }
 
-// One row of the table. Its rise is in half metres, and is none if that's unknown.
+// One row of the table. Its rise is none if that's unknown.
 pub data Entry {
   meeting: Meeting?,  // This is none for the open ground between two groups.
-  rise: Int?,
+  rise: HalfMetres?,
 }
 
 // The totals are counted from the ground, and the entries from the lines.
@@ -25,7 +26,7 @@ pub type Logbook {
   claim @climb.ascent == column_total(:uphill, @entries)
   claim @climb.descent == column_total(:downhill, @entries)
 
-pub spec fn column_total(way: Way, entries: [Entry]) -> Int {
+pub spec fn column_total(way: Way, entries: [Entry]) -> HalfMetres {
   entries.sum(entry => way.share(entry.rise else 0))
 }
 
@@ -74,7 +75,7 @@ fn entries_for(meetings: [Meeting], interval: Interval) -> List<Entry> {
 
     unseen = if at == 0 { some(0) } else { unseen_rise(meetings[at - 1].line, meeting.line) }
     if unseen != 0 {
-      entries.push(Entry { meeting: none, rise: unseen.map(metres => 2 * metres) })
+      entries.push(Entry { meeting: none, rise: unseen.map(metres => halves_per_metre * metres) })
     }
 
     entries.push(Entry { meeting, rise: meeting.rise(interval) })

@@ -13,15 +13,15 @@ spec fn are_entries_for(entries: [Entry], meetings: [Meeting], interval: Int) ->
     }
 }
 
-spec fn met_total(way: Way, meetings: [Meeting], interval: Int) -> Int {
-  halves_met(way, meetings) * interval + 2 * metres_between(way, meetings)
+spec fn met_total(way: Way, meetings: [Meeting], interval: Int) -> HalfMetres {
+  halves_met(way, meetings) * interval + in_half_metres(metres_between(way, meetings))
 }
 
-spec fn halves_met(way: Way, meetings: [Meeting]) -> Int {
+spec fn halves_met(way: Way, meetings: [Meeting]) -> HalfIntervals {
   meetings.sum(meeting => way.share(meeting.halves))
 }
 
-spec fn metres_between(way: Way, meetings: [Meeting]) -> Int {
+spec fn metres_between(way: Way, meetings: [Meeting]) -> Metres {
   last = meetings.size - 1
   if last < 1 { return 0 }
   so_far = metres_between(way, meetings[..last])

@@ -3,6 +3,7 @@ import ./effort { Effort }
 import ./logbook { Entry, Logbook, column_total }
 import ./page { Interval }
 import ./slope { Slope, is_slope_to, slope_to }
+import ./units { QuarterMetres }
 
 // The effort counts the distance to the row's line, and the climb of this and all earlier rows.
 pub data Stage { slope: Slope?, effort: Effort }
@@ -11,7 +12,13 @@ pub data Stage { slope: Slope?, effort: Effort }
 pub data March { stages: List<Stage>, total: Effort }
 
 // The stage has the slope and the distance of its row's line, or of the next row's.
-spec fn Stage.is_placed(self, row: Int, book: Logbook, distances: [Int], interval: Int) -> Bool {
+spec fn Stage.is_placed(
+  self,
+  row: Int,
+  book: Logbook,
+  distances: [QuarterMetres],
+  interval: Int,
+) -> Bool {
   require 0 <= row < book.entries.size
 
   line = lines_in(book.entries[..row])
@@ -25,7 +32,7 @@ spec fn lines_in(entries: [Entry]) -> Int { entries.filter_map(entry => entry.me
 // The stage adds its row's rise or steep fall to the effort before it, and nothing else.
 spec fn Stage.adds(self, entry: Entry, before: Effort) -> Bool {
   rise = entry.rise else 0
-  is_steep = @slope is some(slope) and 5 * 4 * -slope.rise > slope.run
+  is_steep = @slope is some(slope) and slope.falls_more_than_one_in_five()
   @effort.ascent == before.ascent + max(rise, 0)
     and @effort.steep_descent == before.steep_descent + (if is_steep { max(-rise, 0) } else { 0 })
     and @effort.is_minimum == (before.is_minimum or entry.rise is none)
@@ -36,7 +43,7 @@ spec fn effort_before(stages: [Stage], row: Int) -> Effort {
 }
 
 // There's a distance for each of the route's spots.
-pub fn March.of(book: Logbook, distances: [Int], interval: Interval) -> March {
+pub fn March.of(book: Logbook, distances: [QuarterMetres], interval: Interval) -> March {
   proved require distances.is_sorted()
   claim result.stages.size == book.entries.size
   claim every row, stage in result.stages { stage.is_placed(row, book, distances, interval) }

@@ -8,6 +8,7 @@ import ./crossings { Meeting, unseen_rise }
 import ./grid { Cell, points_per_step }
 import ./page { Interval }
 import ./scale { Scale, unit }
+import ./units { HalfIntervals, QuarterMetres, halves_per_interval, quarters_per_metre }
 import ./walk { Line, Spot }
 
 // A profile is scaled down until it's about this size or less.
@@ -16,8 +17,8 @@ const max_rows = 24
 
 const tick_spacing = 10
 
-// A run on one line, or the ground up to the next. Heights are in half intervals.
-type Leg { from: Int, to: Int, halves: Int, rise: Int = 0 }
+// A run on one line, or the ground up to the next.
+type Leg { from: Int, to: Int, halves: HalfIntervals, rise: HalfIntervals = 0 }
 
 // Part of a route whose heights are all known relative to each other.
 type Stretch {
@@ -41,10 +42,10 @@ pub fn draw(
 
 // The position is inside the full-size column that's nearest the distance, and never on its edge,
 // where two columns would show the same crossing. A tie goes to the earlier column.
-fn position_of(quarter_metres: Int, scale: Scale) -> Int {
-  width = points_per_step * scale.across
-  nearest = (quarter_metres - width / 2).ceil_div(width)
-  max(nearest * points_per_step, quarter_metres / scale.across)
+fn position_of(distance: QuarterMetres, scale: Scale) -> Int {
+  width = quarters_per_metre * scale.across
+  nearest = (distance - width / 2).ceil_div(width)
+  max(nearest * points_per_step, distance / scale.across)
 }
 
 // Open ground slopes evenly from one group to the next. If its rise is unknown, the route is cut
@@ -66,7 +67,7 @@ fn stretches(
     next = meetings.get(at + 1)
     to = positions[next?.first else (spots.size - 1)]
     if unseen_rise(meeting.line, next?.line else meeting.line) is some(metres) {
-      rise = 2 * (metres / interval)
+      rise = halves_per_interval * (metres / interval)
       stretch.legs.push(Leg { from: left, to, halves: ground + lift, rise })
       lift += rise
     } else {
@@ -82,7 +83,7 @@ fn stretches(
 }
 
 // A position beyond the leg has the height of its nearer end.
-fn Leg.height_at(self, position: Int) -> Int {
+fn Leg.height_at(self, position: Int) -> HalfIntervals {
   // The ends belong to the lines. There's ground between them even if they share a position.
   (length, done) = (max(@to - @from - 1, 1), max(position - @from, 1))
 
@@ -93,7 +94,7 @@ fn Leg.height_at(self, position: Int) -> Int {
 }
 
 // Returns the heights at which each leg enters and leaves this part of the stretch, in order.
-fn Stretch.heights(self, from: Int, to: Int) -> List<Int> {
+fn Stretch.heights(self, from: Int, to: Int) -> List<HalfIntervals> {
   first = @legs.partition_point(leg => leg.to < from)
   end = @legs.partition_point(leg => leg.from <= to)
   @legs[first..end].flat_map(leg => [leg.height_at(from), leg.height_at(to)])
@@ -105,7 +106,7 @@ fn Stretch.draw(self, interval: Interval, scale: Scale?) -> Text {
   steps = end / points_per_step - first_step + 1
   steps_per_column = steps.ceil_div(max_columns)
   (low, high) = extremes(@heights(start, end))
-  levels_per_row = (high - low + 1).ceil_div(2 * max_rows)
+  levels_per_row = (high - low + 1).ceil_div(halves_per_interval * max_rows)
 
   // A column runs from just before a whole step to just before the next column's.
   columns = List.filled_by(steps.ceil_div(steps_per_column), column => {
@@ -137,8 +138,9 @@ fn extremes(values: [Int]) -> (Int, Int) {
 }
 
 // The result is even exactly at a row's height, and odd anywhere between two rows.
-fn in_half_rows(halves: Int, levels_per_row: Int) -> Int {
-  halves.floor_div(2 * levels_per_row) + halves.ceil_div(2 * levels_per_row)
+fn in_half_rows(halves: HalfIntervals, levels_per_row: Int) -> Int {
+  row_height = halves_per_interval * levels_per_row
+  halves.floor_div(row_height) + halves.ceil_div(row_height)
 }
 
 // The ground across one column, in half rows.

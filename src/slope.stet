@@ -2,15 +2,15 @@
 import ./crossings { Meeting, unseen_rise }
 import ./page { Interval }
 import ./rounding { is_rounded, rounded }
+import ./units { Metres, QuarterMetres, in_quarter_metres, quarters_per_metre }
 
-// The rise is in metres, and the run in quarter metres.
-pub data Slope { rise: Int, run: Int } where run > 0
+pub data Slope { rise: Metres, run: QuarterMetres } where run > 0
 
 pub spec fn is_slope_to(
   found: Slope?,
   at: Int,
   meetings: [Meeting],
-  distances: [Int],
+  distances: [QuarterMetres],
   interval: Int,
 ) -> Bool {
   if not (0 < at < meetings.size) { return at == 0 and found is none }
@@ -31,7 +31,12 @@ pub spec fn is_slope_to(
 
 // Returns the slope from leaving the line before to reaching meeting `at`. It's none for the first
 // meeting, and across open ground of unknown climb.
-pub fn slope_to(at: Int, meetings: [Meeting], distances: [Int], interval: Interval) -> Slope? {
+pub fn slope_to(
+  at: Int,
+  meetings: [Meeting],
+  distances: [QuarterMetres],
+  interval: Interval,
+) -> Slope? {
   claim is_slope_to(result, at, meetings, distances, interval)
 
   if at == 0 { return none }
@@ -44,19 +49,20 @@ pub fn slope_to(at: Int, meetings: [Meeting], distances: [Int], interval: Interv
 }
 
 // The exact percentage, times the run.
-fn Slope.percent_by_run(self) -> i128 { 100 * 4 * i128(@rise) }
+fn Slope.percent_by_run(self) -> i128 { 100 * quarters_per_metre * i128(@rise) }
 
 pub fn Slope.percent(self) -> i128 {
-  claim is_rounded(result, 400 * @rise, @run)
+  claim is_rounded(result, 100 * in_quarter_metres(@rise), @run)
 
   rounded(@percent_by_run(), @run)
 }
 
+pub spec fn Slope.falls_more_than_one_in_five(self) -> Bool { 5 * in_quarter_metres(-@rise) > @run }
+
 const steep_percent = 20
 
 pub fn Slope.is_steep_fall(self) -> Bool {
-  // It falls by more than one in five.
-  claim result == (5 * 4 * -@rise > @run)
+  claim result == @falls_more_than_one_in_five()
 
   @percent_by_run() < -steep_percent * i128(@run)
 }

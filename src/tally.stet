@@ -9,24 +9,24 @@ pub spec fn Way.share(self, rise: Int) -> Int {
   if self is :uphill { max(rise, 0) } else { max(-rise, 0) }
 }
 
-// The whole ascent or descent, in half metres.
-pub spec fn counted(way: Way, spots: [Spot], interval: Int) -> Int {
+// The whole ascent or descent.
+pub spec fn counted(way: Way, spots: [Spot], interval: Int) -> HalfMetres {
   require spots.size > 0
 
   last_leg = spots[spots.size - 1].halves - footing(spots, spots.size)
   (halves_walked(way, spots, spots.size) + way.share(last_leg)) * interval
-    + 2 * metres_unseen(way, spots, spots.size)
+    + in_half_metres(metres_unseen(way, spots, spots.size))
 }
 
 // The height of the latest ground, or else of the start.
-pub spec fn footing(spots: [Spot], end: Int) -> Int {
+pub spec fn footing(spots: [Spot], end: Int) -> HalfIntervals {
   require spots.size > 0, 0 <= end <= spots.size
 
   if end == 0 { return spots[0].halves }
   if spots[end - 1].line is none { spots[end - 1].halves } else { footing(spots, end - 1) }
 }
 
-pub spec fn halves_walked(way: Way, spots: [Spot], end: Int) -> Int {
+pub spec fn halves_walked(way: Way, spots: [Spot], end: Int) -> HalfIntervals {
   require 0 <= end <= spots.size
 
   if end == 0 { return 0 }
@@ -35,20 +35,20 @@ pub spec fn halves_walked(way: Way, spots: [Spot], end: Int) -> Int {
   halves_walked(way, spots, end - 1) + way.share(rise)
 }
 
-pub spec fn latest_datum(spots: [Spot], end: Int) -> Int? {
+pub spec fn latest_datum(spots: [Spot], end: Int) -> Metres? {
   require 0 <= end <= spots.size
 
   if end == 0 { return none }
   if spots[end - 1].line is some(line) { line.datum } else { latest_datum(spots, end - 1) }
 }
 
-spec fn first_datum(spots: [Spot], end: Int) -> Int? {
+spec fn first_datum(spots: [Spot], end: Int) -> Metres? {
   require 0 <= end <= spots.size
 
   if end == 0 { none } else { first_datum(spots, end - 1) else spots[end - 1].line?.datum }
 }
 
-pub spec fn metres_unseen(way: Way, spots: [Spot], end: Int) -> Int {
+pub spec fn metres_unseen(way: Way, spots: [Spot], end: Int) -> Metres {
   require 0 <= end <= spots.size
 
   if end == 0 { return 0 }
@@ -99,7 +99,8 @@ proof fn datums_add_up(way: Way, spots: [Spot], end: Int) {
 proof fn lists_add_up(way: Way, spots: [Spot], interval: Int) {
   require spots.size > 0
   claim counted(way, spots, interval)
-    == way.total(all_stations(spots)) * interval + 2 * way.total(datums_before(spots, spots.size))
+    == way.total(all_stations(spots)) * interval
+      + in_half_metres(way.total(datums_before(spots, spots.size)))
 
   ground_adds_up(way, spots, spots.size)
   datums_add_up(way, spots, spots.size)

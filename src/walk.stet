@@ -7,20 +7,21 @@ import ./nesting { Place }
 import ./page { Interval }
 import ./sketch { Sketch }
 import ./terrain { Terrain }
+import ./units {
+  HalfIntervals, HalfMetres, Metres, halves_per_interval, halves_per_metre, in_half_metres,
+}
 
 // What's underfoot at one point of a route.
 pub data Spot {
-  // The height above the group's level 0, in half intervals. It's even on a contour, and odd
-  // elsewhere, since ground counts as halfway between its contours.
-  halves: Int,
+  // The height above the group's level 0. It's even on a contour, and odd on the ground between.
+  halves: HalfIntervals,
   line: Line?,
 }
 
-// A contour. Its datum is the height in metres of its group's level 0, if that's known.
-pub data Line { index: Int, group: Int, level: Int, datum: Int? }
+// A contour. Its datum is the height of its group's level 0, if that's known.
+pub data Line { index: Int, group: Int, level: Int, datum: Metres? }
 
-// Both are in half metres, since half of an odd interval isn't whole.
-pub data Climb { ascent: Int, descent: Int }
+pub data Climb { ascent: HalfMetres, descent: HalfMetres }
 
 // The height changes only on stepping onto or off a line, and then by half an interval.
 pub spec fn is_unbroken(spots: [Spot]) -> Bool {
@@ -86,7 +87,9 @@ fn spot_at(place: Place, sketch: Sketch, survey: Survey) -> Spot {
   claim (result.line is not none) == (place is :on(_))
   claim if result.line is some(line) {
     place == :on(line.index) and match (line.datum, survey.heights[line.index]) {
-      (some(datum), some(height)) => 2 * datum + result.halves * sketch.page.interval == 2 * height
+      (some(datum), some(height)) => {
+        in_half_metres(datum) + result.halves * sketch.page.interval == in_half_metres(height)
+      }
       (none, none) => true
       else => false
     }
@@ -101,14 +104,14 @@ fn spot_at(place: Place, sketch: Sketch, survey: Survey) -> Spot {
   match place {
     :open_ground => Spot { halves: 1, line: none }
     :inside(index) => Spot {
-      halves: 2 * sketch.terrain.contours[index].inner_floor() + 1,
+      halves: halves_per_interval * sketch.terrain.contours[index].inner_floor() + 1,
       line: none,
     }
     :on(index) => {
       contour = sketch.terrain.contours[index]
       datum = survey.heights[index].map(height => height - contour.level * sketch.page.interval)
       Spot {
-        halves: 2 * contour.level,
+        halves: halves_per_interval * contour.level,
         line: Line { index, group: contour.group, level: contour.level, datum },
       }
     }
@@ -117,7 +120,7 @@ fn spot_at(place: Place, sketch: Sketch, survey: Survey) -> Spot {
 
 // How many metres the last group that a route meets lies above the first. It counts as 0 if
 // the route meets no known height, and is none if it meets both known and unknown ones.
-spec fn datum_shift(spots: [Spot]) -> Int? {
+spec fn datum_shift(spots: [Spot]) -> Metres? {
   if every spot in spots { spot.line?.datum is none } { return 0 }
   if any spot in spots { spot.line is some(line) and line.datum is none } { return none }
   (try latest_datum(spots, spots.size)) - (try first_datum(spots, spots.size))
@@ -132,7 +135,7 @@ pub fn climb_over(spots: [Spot], interval: Interval) -> Climb {
   // No height is gained or lost on the way: a route ends as far above its start as its totals say.
   claim if datum_shift(spots) is some(shift) {
     result.ascent - result.descent
-      == (spots[spots.size - 1].halves - spots[0].halves) * interval + 2 * shift
+      == (spots[spots.size - 1].halves - spots[0].halves) * interval + in_half_metres(shift)
   }
 
   proof lists_add_up(:uphill, spots, interval)
@@ -141,13 +144,13 @@ pub fn climb_over(spots: [Spot], interval: Interval) -> Climb {
   within = changes(stations(spots))
   between = changes(datums(spots))
   Climb {
-    ascent: within.ascent * interval + 2 * between.ascent,
-    descent: within.descent * interval + 2 * between.descent,
+    ascent: within.gain * interval + halves_per_metre * between.gain,
+    descent: within.loss * interval + halves_per_metre * between.loss,
   }
 }
 
 // Contours count only at the route's ends, so that one that's merely touched adds nothing.
-fn stations(spots: [Spot]) -> List<Int?> {
+fn stations(spots: [Spot]) -> List<HalfIntervals?> {
   require spots.size > 0
   claim result == all_stations(spots)
 
@@ -155,20 +158,23 @@ fn stations(spots: [Spot]) -> List<Int?> {
   ([spots[0]] + ground + [spots[spots.size - 1]]).map(spot => some(spot.halves))
 }
 
-fn datums(spots: [Spot]) -> List<Int?> {
+fn datums(spots: [Spot]) -> List<Metres?> {
   claim result == datums_before(spots, spots.size)
 
   spots.filter(spot => spot.line is not none).map(spot => spot.line?.datum)
 }
 
-// Adds up the rises and the falls between neighbours that are both known, in their own unit.
-fn changes(values: [Int?]) -> Climb {
-  claim result.ascent == gain(values) and result.descent == loss(values)
+// These are in the unit of the values that they were added up from.
+type Changes { gain: Int, loss: Int }
 
-  var total = Climb { ascent: 0, descent: 0 }
+// Adds up the rises and the falls between neighbours that are both known.
+fn changes(values: [Int?]) -> Changes {
+  claim result.gain == gain(values) and result.loss == loss(values)
+
+  var total = Changes { gain: 0, loss: 0 }
   for at in 1..values.size {
     (some(from), some(to)) = (values[at - 1], values[at]) else continue
-    if to > from { total.ascent += to - from } else { total.descent += from - to }
+    if to > from { total.gain += to - from } else { total.loss += from - to }
   }
 
   total
