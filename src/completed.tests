@@ -93,7 +93,7 @@ test "a height is written exactly if it fits clear of the labels at its line's c
 
 test "a negative height keeps clear of a label too, but a ? needn't" {
   sketch = sketch_of([`+------+`, `|.----.5`, `||    ||`, `|'----'|`, `+------+`])
-  negative = draw(sketch, Survey { heights: [5, -5], conflicts: [] }, []).lines()
+  negative = draw(sketch, Survey { heights: [5, -5], conflicts: [], given: Set() }, []).lines()
   expect negative[1] == "3  |.----.5" and negative[3] == "5  |'[-5]'|"
 
   conflicting = sketch_of([`+-7-+`, `|.-.5`, `|| ||`, `|'-'|`, `+---+`])

@@ -27,7 +27,7 @@ pub fn Exercise.new(edit rng: random.Rng) -> Exercise {
 // Returns the key's sections that start with `title`.
 pub fn Exercise.sections(self, title: Str, routes: [Route] = []) -> List<Text> {
   sketch = Sketch.read(Page { ..Page.read(@chart.text(@land.interval)), scale: @scale })
-  text = key.write(sketch, sketch.survey(@given), routes, @pace, @given)
+  text = key.write(sketch, sketch.survey(@given), routes, @pace)
   text.split_text("\n\n").filter(section => section.starts_with(title)).map(section => "{section}")
 }
 

@@ -22,6 +22,7 @@ pub type Conflict =
 pub data Survey {
   heights: List<Int?>,  // In metres, for each contour.
   conflicts: List<Conflict>,
+  given: Set<Int>,  // The contours that were given a height, even if it's in a conflict.
 }
 
 // The height that a clue gives to a contour of its own group.
@@ -185,6 +186,7 @@ pub fn deduce(contours: [Contour], clues: [Clue], interval: Interval) -> Survey 
     if fits_its_group(clue, clues, interval) { agreed.has(clue) } else { disputed.has(clue) }
   }
 
+  given = Set.of(clues.filter(clue => clue.cell is none).map(clue => clue.index))
   var conflicts = conflicts_by_group(disputed)
   prove every conflict in conflicts { is_justified(conflict, clues, interval) }
   if not are_whole_intervals_apart(agreed, interval) {
@@ -194,7 +196,7 @@ pub fn deduce(contours: [Contour], clues: [Clue], interval: Interval) -> Survey 
 
     prove groups_clash(clues, interval)
     conflicts.push(:between_groups(agreed))
-    return Survey { heights: List.filled(contours.size, none), conflicts }
+    return Survey { heights: List.filled(contours.size, none), conflicts, given }
   }
 
   prove every a in agreed {
@@ -204,7 +206,7 @@ pub fn deduce(contours: [Contour], clues: [Clue], interval: Interval) -> Survey 
   prove not groups_clash(clues, interval)
   prove if not disputed.is_empty() { not fits_its_group(disputed[0], clues, interval) }
   heights = contours.map(contour => height_of(contour, verdicts[contour.group], interval))
-  Survey { heights, conflicts }
+  Survey { heights, conflicts, given }
 }
 
 fn are_whole_intervals_apart(clues: [Clue], interval: Interval) -> Bool {

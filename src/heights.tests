@@ -30,7 +30,7 @@ fn Survey.quarrels(self) -> List<Text> {
 test "any one label settles its own group and no other" {
   found =
     each(survey("105", "---", "---"), survey("---", "115", "---"), survey("---", "---", "115"))
-  expect found == Survey { heights: [105, 115, 115, none, none], conflicts: [] }
+  expect found == Survey { heights: [105, 115, 115, none, none], conflicts: [], given: Set() }
 }
 
 test "a majority doesn't overrule a label, and other groups keep their heights" {
@@ -55,13 +55,14 @@ test "each disputed group has its own conflict, and a sound one between them is 
 
 test "two labels on one line can conflict" {
   expect sketch_of([`.-10-.`, `'-20-'`]).survey().quarrels() == ["within [10, 20]"]
-  expect sketch_of([`.-10-.`, `'-10-'`]).survey() == Survey { heights: [10], conflicts: [] }
+  expect sketch_of([`.-10-.`, `'-10-'`]).survey()
+    == Survey { heights: [10], conflicts: [], given: Set() }
 }
 
 test "a given height settles its own group and no other" {
   pair: (Int, u32) = each((0, 105), (1, 115), (2, 115))
   expect survey("---", "---", each("---", "115"), given: [pair])
-    == Survey { heights: [105, 115, 115, none, none], conflicts: [] }
+    == Survey { heights: [105, 115, 115, none, none], conflicts: [], given: Set.of([pair.0]) }
 }
 
 test "a given height overrules no label, and no other given height" {

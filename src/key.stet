@@ -4,25 +4,19 @@ import unicode
 import ./completed
 import ./effort { Pace }
 import ./figures { height_text }
-import ./heights { Clue, Conflict, GivenHeights, Survey }
+import ./heights { Clue, Conflict, Survey }
 import ./overlay { Route }
 import ./page { Page }
 import ./route_key
 import ./sketch { Sketch }
 
-pub fn write(
-  sketch: Sketch,
-  survey: Survey,
-  routes: [Route],
-  pace: Pace,
-  given: GivenHeights = Map(),
-) -> Text {
+pub fn write(sketch: Sketch, survey: Survey, routes: [Route], pace: Pace) -> Text {
   proved require sketch.has_shape_of(survey)
 
   var sections: List<Text> = [heading(sketch.page, pace)]
   for conflict in survey.conflicts { sections.push(conflict_table(conflict, sketch)) }
   if not sketch.loops.is_empty() { sections.push(completed.draw(sketch, survey, routes)) }
-  sections.push(contour_table(sketch, survey, given))
+  sections.push(contour_table(sketch, survey))
   for route in routes { sections.push(route_key.write(route, sketch, survey, pace)) }
   sections.join("\n")
 }
@@ -36,20 +30,21 @@ fn heading(page: Page, pace: Pace) -> Text {
     + "Pace: {pace} min per effort km\n"
 }
 
-fn contour_table(sketch: Sketch, survey: Survey, given: GivenHeights) -> Text {
+fn contour_table(sketch: Sketch, survey: Survey) -> Text {
   if sketch.loops.is_empty() { return "The sketch has no contours.\n" }
 
   var rows: List<List<Text>> = [["Contour", "At", "Inside", "Kind", "Height", "Source"]]
   for index, contour in sketch.terrain.contours {
     drawn = sketch.loops[index]
     first = drawn.cells.min() else panic("a loop has cells")
+    height = survey.heights[index]
     rows.push([
       "{index + 1}",
       "{first}",
       if contour.parent is some(parent) { "{parent + 1}" } else { "-" },
       if contour.is_hollow { "hollow" } else { "rise" },
-      height_text(survey.heights[index]),
-      source(survey.heights[index] is not none, given.has(index), not drawn.labels.is_empty()),
+      height_text(height),
+      source(height is not none, survey.given.has(index), not drawn.labels.is_empty()),
     ])
   }
 

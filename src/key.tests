@@ -79,8 +79,8 @@ test "a wrong label puts all of its group's labels in one conflict, and no other
 
 test "the key says which heights were given, even in a conflict" {
   sketch = sketch_of([`.-10-. .----. .-50-. .----.`, `'----' '----' '----' '----'`])
-  given: GivenHeights = Map.of_pairs([(0, 10), (1, 30), (2, 60)])
-  expect write(sketch, sketch.survey(given), [], 15, given) == """
+  given: heights.GivenHeights = Map.of_pairs([(0, 10), (1, 30), (2, 60)])
+  expect write(sketch, sketch.survey(given), [], 15) == """
     Contour interval: 10 m
 
     Conflict: these labels can't all be right for the lines as drawn.

@@ -58,7 +58,7 @@ fn run(options: Options) -> u8 {
 
   survey = sketch.survey(given_heights)
   pace = options.pace else default_pace
-  io.with_stdout(add => add(key.write(sketch, survey, routes, pace, given_heights))) catch e {
+  io.with_stdout(add => add(key.write(sketch, survey, routes, pace))) catch e {
     return io.report(3, "contours: the key is incomplete: {e}")
   }
 
