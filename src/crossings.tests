@@ -1,6 +1,7 @@
 import ./drawings { across_range, range, sketch_of, spots_of }
 import ./grid { Cell, Step }
 import ./profile
+import ./scale { unit }
 import ./walk { Climb }
 
 fn actions(spots: [Spot]) -> List<Action> { meetings(spots).map(meeting => meeting.action) }
@@ -36,5 +37,6 @@ test "on any wander, the crossings add up to the climb, and reversing swaps it" 
   expect walk.climb_over(spots, 10) == Climb { ascent, descent }
   back = walk.spots_along(cells.reversed(), sketch, sketch.survey())
   expect walk.climb_over(back, 10) == Climb { ascent: descent, descent: ascent }
-  expect profile.draw(cells, spots, met, 10, none).is_empty() == met.is_empty()
+  expect profile.draw(spots, unit.distances_along(cells), met, 10, none).is_empty()
+    == met.is_empty()
 }

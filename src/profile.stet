@@ -5,7 +5,7 @@
 //
 // A position is a distance along the route, in quarters of a step across.
 import ./crossings { Meeting, unseen_rise }
-import ./grid { Cell, points_per_step }
+import ./grid { points_per_step }
 import ./page { Interval }
 import ./scale { Scale, unit }
 import ./units { HalfIntervals, QuarterMetres, halves_per_interval, quarters_per_metre }
@@ -26,15 +26,16 @@ type Stretch {
   legs: List<Leg>,  // Each starts at the position where the one before it ends.
 }
 
+// There's a distance for each spot. Without a scale, they're measured on the `unit` one.
 pub fn draw(
-  cells: [Cell],
   spots: [Spot],
+  distances: [QuarterMetres],
   meetings: [Meeting],
   interval: Interval,
   scale: Scale?,
 ) -> Text {
   ruler = scale else unit
-  positions = ruler.distances_along(cells).map(distance => position_of(distance, ruler))
+  positions = distances.map(distance => position_of(distance, ruler))
   stretches(spots, positions, meetings, interval)
     .map(stretch => "\n" + stretch.draw(interval, scale))
     .join("")

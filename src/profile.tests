@@ -10,7 +10,8 @@ import ./trails
 fn picture(land: Sketch, overlay_rows: [Str], scale: Scale? = none) -> Text {
   routes = overlay.read_routes(page_of(overlay_rows), land.page)
   spots = walk.spots_along(routes[0].cells, land, land.survey())
-  draw(routes[0].cells, spots, crossings.meetings(spots), 10, scale).trim()
+  distances = (scale else unit).distances_along(routes[0].cells)
+  draw(spots, distances, crossings.meetings(spots), 10, scale).trim()
 }
 
 test "a profile shows the crater, the open slope, and an unknown hill apart" {

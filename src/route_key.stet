@@ -4,56 +4,61 @@ import ./effort { Effort, Pace }
 import ./figures { distance_text, half_of, height_text, percent_text, rise_text, time_text }
 import ./grid { points_per_step }
 import ./heights { Survey }
-import ./logbook { Logbook }
+import ./logbook { Entry, Logbook }
 import ./march { March, Stage }
 import ./overlay { Route }
 import ./profile
+import ./scale { unit }
 import ./sketch { Sketch }
 import ./walk
 
 pub fn write(route: Route, sketch: Sketch, survey: Survey, pace: Pace) -> Text {
   proved require sketch.has_shape_of(survey)
 
-  interval = sketch.page.interval
+  (interval, scale) = (sketch.page.interval, sketch.page.scale)
   spots = walk.spots_along(route.cells, sketch, survey)
+  distances = (scale else unit).distances_along(route.cells)
   book = Logbook.of(spots, interval)
-  march =
-    sketch.page.scale.map(scale => March.of(book, scale.distances_along(route.cells), interval))
+  march = scale.map(_ => March.of(book, distances, interval))
   steps = route.cells.size - 1
   "Route {route.name}: {steps.with_noun("step", "steps")} from {route.cells[0]} to {route.cells[steps]}\n"
     + crossing_table(route, book, survey, march, pace)
     + totals(book)
     + (if march is some(timed) { march_totals(timed.total, pace) } else { "" })
-    + profile.draw(route.cells, spots, book.meetings, interval, sketch.page.scale)
+    + profile.draw(spots, distances, book.meetings, interval, scale)
 }
 
 fn crossing_table(route: Route, book: Logbook, survey: Survey, march: March?, pace: Pace) -> Text {
   if book.entries.is_empty() { return "It meets no contour.\n" }
 
-  var rows: List<List<Text>> = [["Step", "At", "Route", "Contour", "Height", "Climb"]]
-  if march is not none { rows[0].append(["Distance", "Slope", "Time"]) }
+  var titles: List<Text> = ["Step", "At", "Route", "Contour", "Height", "Climb"]
+  if march is not none { titles.append(["Distance", "Slope", "Time"]) }
+
+  var rows: List<List<Text>> = [titles]
   for at, entry in book.entries {
-    climb = if entry.rise is some(rise) { rise_text(rise) } else { "unknown" }
-    meeting = entry.meeting else {
-      rows.push(["", "", "open ground", "", "", climb])
-      continue
+    var row = entry_columns(entry, route, survey)
+    if march is some(timed) and entry.meeting is not none {
+      row.append(stage_columns(timed.stages[at], at == 0, pace))
     }
 
-    rows.push([
-      half_of(2 * meeting.first / points_per_step),
-      "{route.cells[meeting.first / points_per_step]}",
-      meeting.action.words,
-      "{meeting.line.index + 1}",
-      height_text(survey.heights[meeting.line.index]),
-      climb,
-    ])
-
-    if march is some(timed) {
-      rows[at + 1].append(stage_columns(timed.stages[at], at == 0, pace))
-    }
+    rows.push(row)
   }
 
   unicode.format_table(rows, [:right, :left, :left, :right, :right, :right, :right, :right, :right])
+}
+
+fn entry_columns(entry: Entry, route: Route, survey: Survey) -> List<Text> {
+  climb = if entry.rise is some(rise) { rise_text(rise) } else { "unknown" }
+  meeting = entry.meeting else return ["", "", "open ground", "", "", climb]
+  half_steps = 2 * meeting.first / points_per_step
+  [
+    half_of(half_steps),
+    "{route.cells[meeting.first / points_per_step]}",
+    meeting.action.words,
+    "{meeting.line.index + 1}",
+    height_text(survey.heights[meeting.line.index]),
+    climb,
+  ]
 }
 
 fn stage_columns(stage: Stage, is_first: Bool, pace: Pace) -> List<Text> {
