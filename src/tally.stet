@@ -58,6 +58,30 @@ pub spec fn metres_unseen(way: Way, spots: [Spot], end: Int) -> Metres {
   so_far + way.share(to - from)
 }
 
+// What the rises between neighbours add up to, where both are known.
+spec fn gain(values: [Int?]) -> Int {
+  last = values.size - 1
+  if last < 1 {
+    0
+  } else {
+    gain(values[..last]) + step_up(values[last - 1], values[last])
+  }
+}
+
+// The same for the falls.
+spec fn loss(values: [Int?]) -> Int {
+  last = values.size - 1
+  if last < 1 {
+    0
+  } else {
+    loss(values[..last]) + step_up(values[last], values[last - 1])
+  }
+}
+
+spec fn step_up(from: Int?, to: Int?) -> Int {
+  if from is some(low) and to is some(high) { max(high - low, 0) } else { 0 }
+}
+
 spec fn Way.total(self, values: [Int?]) -> Int {
   if self is :uphill { gain(values) } else { loss(values) }
 }

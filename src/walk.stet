@@ -1,5 +1,5 @@
 // Lays a route on the terrain, and counts its climb.
-part reversal, tally
+part climb_reversal, tally
 
 import ./grid { Cell }
 import ./heights { Survey }

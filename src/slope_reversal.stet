@@ -1,5 +1,5 @@
 // The proof that walking a route backwards keeps its distance, and turns each slope between two
-// lines into its opposite.
+// lines into its opposite. Its ascent and descent are in climb_reversal.stet.
 import ./crossings { Meeting, are_the_runs }
 import ./grid { Cell }
 import ./heights { Survey }

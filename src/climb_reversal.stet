@@ -1,4 +1,5 @@
-// The proof that walking a route backwards swaps its ascent and descent.
+// The proof that walking a route backwards swaps its ascent and descent. Its distance and
+// slopes are in slope_reversal.stet.
 part of walk
 
 // This holds for any route on any sketch. It's only here to be proved.
@@ -45,28 +46,6 @@ proof fn filter_backwards(spots: [Spot], is_kept: fn(Spot) -> Bool) {
   if spots.size > 0 {
     (first, rest) = (spots[..1], spots[1..])
     filter_backwards(rest, is_kept)
-  }
-}
-
-spec fn step_up(from: Int?, to: Int?) -> Int {
-  if from is some(low) and to is some(high) { max(high - low, 0) } else { 0 }
-}
-
-spec fn gain(values: [Int?]) -> Int {
-  last = values.size - 1
-  if last < 1 {
-    0
-  } else {
-    gain(values[..last]) + step_up(values[last - 1], values[last])
-  }
-}
-
-spec fn loss(values: [Int?]) -> Int {
-  last = values.size - 1
-  if last < 1 {
-    0
-  } else {
-    loss(values[..last]) + step_up(values[last], values[last - 1])
   }
 }
 
