@@ -111,15 +111,6 @@ pub fn deduce(contours: [Contour], clues: [Clue], interval: Interval) -> Survey 
     }
   }
 
-  // Unless labels conflict, each one settles its whole group.
-  claim if result.conflicts.is_empty() {
-    every at in 0..contours.size {
-      every clue in clues {
-        if clue.contour.group == contours[at].group { result.heights[at] is not none }
-      }
-    }
-  }
-
   // A conflict within one group costs no other group its heights.
   claim if not groups_clash(clues, interval) {
     every at in 0..contours.size {
@@ -136,7 +127,8 @@ pub fn deduce(contours: [Contour], clues: [Clue], interval: Interval) -> Survey 
     every height in result.heights { height is none }
   }
 
-  // A label that doesn't settle its group is listed in a conflict.
+  // A label that doesn't settle its group is listed in a conflict. So unless labels conflict, each
+  // one settles its whole group.
   claim every at in 0..contours.size {
     every clue in clues {
       if clue.contour.group == contours[at].group and result.heights[at] is none {
