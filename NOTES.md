@@ -32,9 +32,9 @@
 ### Heights
 - Labels and the interval are whole numbers up to 4294967295, and a label needn't be a multiple of
   the interval.
-- A label can't be negative. A deduced height can, and the completed sketch shows it as `[-20]`.
-- A `'` after a digit is a thousands mark if three or more digits follow, so `1'2000` is 12000 m. Any
-  character but `'`, `,` or `.` parts two labels.
+- A deduced height can be negative, and the completed sketch shows it as `[-20]`.
+- A `'` after a digit is a thousands mark if three or more digits follow, so `1'2000` is 12000 m.
+  Any character but `'`, `,` or `.` parts two labels.
 - Both numbers in `--height N=H` are plain digits, with no sign, space, `'` or unit. Leading zeros
   are allowed.
 
@@ -53,12 +53,13 @@
   is `0%`, even if it's slightly downhill.
 
 ### The printed key
-- A conflict lists a given height after its contour's labels, with `--height` in place of a position.
+- A conflict lists a given height after its contour's labels, with `--height` in place of a
+  position.
 - A contour with both a label and a given height has the Source `given`. If a conflict leaves a
   given contour unknown, its Source is `given in conflict`, and the completed sketch doesn't show
   the given height.
-- The completed sketch writes a height, or `?`, in its line's longest row of dashes that has room, as
-  near to the middle as it can. A negative height's brackets count as part of the number, so they
+- The completed sketch writes a height, or `?`, in its line's longest row of dashes that has room,
+  as near to the middle as it can. A negative height's brackets count as part of the number, so they
   keep clear of other numbers too. A `?` isn't a number, and needn't.
 - Routes are listed by overlay, and then alphabetically. Separate overlays may reuse a letter.
 - A profile is scaled down to about 80 columns and 24 rows, and `^` or `v` marks a ridge or gully
